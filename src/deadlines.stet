@@ -1,0 +1,173 @@
+// Counts business days backward from a meeting, to the last day on which its notice can be posted.
+import time { Date }
+import ./bodies { Body }
+
+pub type Reason = meeting_day | weekend | holiday(Text)
+pub data Skipped { date: Date, reason: Reason }
+
+// `skipped` is in the order of the count, so it begins with the meeting day.
+pub data Deadline { date: Date, skipped: List<Skipped> }
+
+// The day numbers of 0000-01-01 and 9999-12-31, where the calendar begins and ends.
+const first_day = -719_528
+const last_day = 2_932_896
+
+// Counts the business days that are numbered from `start` up to `end`, leaving out `end`.
+spec fn count_business_days(body: Body, start: Int, end: Int) -> Int {
+  claim result >= 0
+  decreases end - start
+
+  if start >= end or start < first_day or end > last_day { return 0 }
+  Int(body.is_business_day(Date.from_day_number(start))) + count_business_days(body, start + 1, end)
+}
+
+// The business days of notice that posting on a day gives, counting that day and not the meeting's.
+pub spec fn notice_given(body: Body, posted: Date, meeting: Date) -> Int {
+  count_business_days(body, posted.day_number(), meeting.day_number())
+}
+
+proof fn counts_add_up(body: Body, start: Int, middle: Int, end: Int) {
+  require first_day <= start <= middle <= end <= last_day
+  claim count_business_days(body, start, end)
+    == count_business_days(body, start, middle) + count_business_days(body, middle, end)
+  decreases middle - start
+
+  if start < middle { counts_add_up(body, start + 1, middle, end) }
+}
+
+proof fn numbers_follow_dates(a: Date, b: Date) {
+  claim (a < b) == (a.day_number() < b.day_number())
+  claim (a == b) == (a.day_number() == b.day_number())
+
+  time.epoch_day_is_monotonic(a, b)
+  time.epoch_day_is_monotonic(b, a)
+}
+
+// Posting later than a business day loses that day, and posting earlier loses nothing.
+proof fn earlier_gives_more_notice(body: Body, due: Date, posted: Date, meeting: Date) {
+  require body.is_business_day(due), due < meeting
+  claim (notice_given(body, posted, meeting) >= notice_given(body, due, meeting)) == (posted <= due)
+
+  numbers_follow_dates(due, meeting)
+  numbers_follow_dates(due, posted)
+  time.epoch_day_round_trip(due)
+  if posted <= due {
+    counts_add_up(body, posted.day_number(), due.day_number(), meeting.day_number())
+  } else if posted.day_number() <= meeting.day_number() {
+    counts_add_up(body, due.day_number() + 1, posted.day_number(), meeting.day_number())
+  }
+}
+
+proof fn first_day_gives_most_notice(body: Body, posted: Date, meeting: Date) {
+  claim notice_given(body, posted, meeting)
+    <= count_business_days(body, first_day, meeting.day_number())
+
+  if posted.day_number() <= meeting.day_number() {
+    counts_add_up(body, first_day, posted.day_number(), meeting.day_number())
+  }
+}
+
+spec fn is_true_reason(body: Body, meeting: Date, skipped: Skipped) -> Bool {
+  match skipped.reason {
+    :meeting_day => skipped.date == meeting
+    :weekend => skipped.date.weekday() == 6 or skipped.date.weekday() == 7
+    :holiday(name) => body.holidays.get(skipped.date) is some(declared) and declared == name
+  }
+}
+
+// Returns why the body does no business on a date, or none if it's a business day.
+fn reason_closed(body: Body, date: Date) -> Reason? {
+  if body.holidays.get(date) is some(name) { return :holiday(name) }
+  if date.weekday() > 5 { :weekend } else { none }
+}
+
+// Returns the last day on which the meeting's notice can be posted, or none if the calendar begins
+// too late to have one.
+pub fn deadline(body: Body, meeting: Date) -> Deadline? {
+  claim terminates
+
+  // The deadline is a business day, and gives exactly the notice that the body requires.
+  claim if result is some(due) {
+    body.is_business_day(due.date)
+      and due.date < meeting
+      and notice_given(body, due.date, meeting) == body.requirement
+  }
+
+  // Posting on or before the deadline is in time, and posting on any other day isn't. With no
+  // deadline, no day is in time.
+  claim every posted: Date {
+    (notice_given(body, posted, meeting) >= body.requirement)
+      == (result is some(due) and posted <= due.date)
+  }
+
+  // The skipped days are the meeting day and the days since the deadline that aren't business days.
+  claim if result is some(due) {
+    every date: Date {
+      due.skipped.any(day => day.date == date)
+        == (date == meeting or due.date < date < meeting and not body.is_business_day(date))
+    }
+  }
+
+  // Each is listed once, latest first, with a true reason.
+  claim if result is some(due) {
+    every i in 1..due.skipped.size { due.skipped[i].date < due.skipped[i - 1].date }
+  }
+
+  claim if result is some(due) {
+    every day in due.skipped { is_true_reason(body, meeting, day) }
+  }
+
+  var skipped: List<Skipped> = [Skipped { date: meeting, reason: :meeting_day }]
+  var counted = 0
+  for number in reverse first_day..meeting.day_number() {
+    invariant counted == count_business_days(body, number, meeting.day_number())
+    invariant counted < body.requirement
+    invariant every day in skipped {
+      is_true_reason(body, meeting, day) and number <= day.date.day_number()
+    }
+
+    invariant every i in 1..skipped.size { skipped[i].date < skipped[i - 1].date }
+    invariant every other: Date {
+      skipped.any(day => day.date == other)
+        == (other == meeting
+          or number <= other.day_number() < meeting.day_number()
+            and not body.is_business_day(other))
+    }
+
+    date = Date.from_day_number(number)
+    prove date.day_number() == number by { time.date_round_trip_from_day(number) }
+    prove every other: Date {
+      (date < other) == (number < other.day_number())
+        and (date == other) == (number == other.day_number())
+    } by {
+      numbers_follow_dates(date, other)
+    }
+
+    if reason_closed(body, date) is some(reason) {
+      skipped.push(Skipped { date, reason })
+    } else {
+      counted += 1
+      if counted == body.requirement {
+        prove every posted: Date {
+          (notice_given(body, posted, meeting) >= body.requirement) == (posted <= date)
+        } by {
+          earlier_gives_more_notice(body, date, posted, meeting)
+        }
+
+        prove every other: Date {
+          (other < meeting) == (other.day_number() < meeting.day_number())
+        } by {
+          numbers_follow_dates(other, meeting)
+        }
+
+        return Deadline { date, skipped }
+      }
+    }
+  }
+
+  prove every posted: Date { notice_given(body, posted, meeting) < body.requirement } by {
+    first_day_gives_most_notice(body, posted, meeting)
+  }
+
+  none
+}
