@@ -171,3 +171,24 @@ pub fn deadline(body: Body, meeting: Date) -> Deadline? {
 
   none
 }
+
+proof fn holidays_add_no_days(before: Body, after: Body, start: Int, end: Int) {
+  require every date, _ in before.holidays { after.holidays.has(date) }
+  claim count_business_days(after, start, end) <= count_business_days(before, start, end)
+  decreases end - start
+
+  if start < end { holidays_add_no_days(before, after, start + 1, end) }
+}
+
+// Declaring more holidays, or requiring more days, never lets a notice go up later.
+pub proof fn stricter_is_never_later(before: Body, after: Body, meeting: Date) {
+  require before.requirement <= after.requirement
+  require every date, _ in before.holidays { after.holidays.has(date) }
+  claim if deadline(after, meeting) is some(stricter) {
+    deadline(before, meeting) is some(looser) and stricter.date <= looser.date
+  }
+
+  if deadline(after, meeting) is some(stricter) {
+    holidays_add_no_days(before, after, stricter.date.day_number(), meeting.day_number())
+  }
+}

@@ -51,3 +51,34 @@ test "the ends of the calendar" {
   expect due_date(council(2), "0000-01-04") == "none"
   expect due_date(council(1), "0000-01-01") == "none"
 }
+
+// The model numbers the days from Monday 2024-01-01, so that it needs no calendar.
+type ModelDay = Int where 0 <= it < 60
+type ModelRequirement = Int where 1 <= it <= 25
+
+fn model_date(day: Int) -> Date {
+  date("2024-01-01").plus_days(day) else panic("it's near 2024")
+}
+
+test "matches a model that tries each day" (
+  requirement: ModelRequirement,
+  holidays: List<ModelDay>,
+  meeting: ModelDay,
+) {
+  var open_days = List<Int>()
+  for day in -60..meeting {
+    if day.floor_mod(7) < 5 and not holidays.any(holiday => holiday == day) { open_days.push(day) }
+  }
+
+  expected = open_days.filter(posted => open_days.count(day => day >= posted) >= requirement).max()
+    else panic("the model starts early enough")
+  var skipped = List<Date>()
+  for day in reverse expected..=meeting {
+    if not open_days.has(day) { skipped.push(model_date(day)) }
+  }
+
+  body = Body { name: "", requirement, holidays: Map.of(holidays, day => (model_date(day), "")) }
+  due = deadline(body, model_date(meeting)) else panic("there's a deadline")
+  expect due.date == model_date(expected)
+  expect due.skipped.map(day => day.date) == skipped
+}
