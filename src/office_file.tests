@@ -1,0 +1,83 @@
+import ./helpers { date }
+
+fn mistake(contents: [u8]) -> (Int, Problem)? {
+  _ = parse(contents) catch e { return (e.line_number, e.problem) }
+  none
+}
+
+test "each body gets the lines below it" {
+  contents = """
+    # The county's bodies
+    body City Council
+    holiday 2027-01-18 King Day
+    notice 3
+
+    body Water Board
+      notice 10
+      holiday 2027-02-15
+    """
+  expect parse(contents) == [
+    Body {
+      name: "City Council",
+      requirement: 3,
+      holidays: Map.of_pairs([(date("2027-01-18"), "King Day")]),
+    },
+    Body {
+      name: "Water Board",
+      requirement: 10,
+      holidays: Map.of_pairs([(date("2027-02-15"), "")]),
+    },
+  ]
+}
+
+test "a byte-order mark, CR LF, tabs and extra spaces make no difference" {
+  expect parse("\u{feff}body\tCity   Council \r\n\r\nnotice  3\r\n")
+    == [Body { name: "City Council", requirement: 3 }]
+}
+
+test "two holidays on one day keep both names" {
+  bodies = parse("body A\nnotice 1\nholiday 2025-01-20 King Day\nholiday 2025-01-20 Inauguration")
+  expect bodies[0].holidays.values() == ["King Day; Inauguration"]
+}
+
+test "a mistake in a body's name or place is reported with its line" {
+  expect mistake("body") == (1, :no_name)
+  expect mistake("\nholiday 2027-01-18\nbody A\nnotice 1") == (2, :before_any_body)
+  expect mistake("body École\nnotice 1\nbody école\nnotice 2") == (3, :repeated_name)
+  expect mistake("body A\nbody B\nnotice 1") == (1, :no_notice)
+  expect mistake("body A\nnotice 1\nbody B") == (3, :no_notice)
+  expect mistake("body A\nnotice 1\nnotice 1") == (3, :repeated_notice)
+}
+
+test "a requirement is a whole number, 1 or more" {
+  days = each("", "0", "-1", "2.5", "48 hours", "9223372036854775808")
+  expect mistake("body A\nnotice {days}") == (2, :bad_notice)
+}
+
+test "a holiday that can't be read is never passed over" {
+  top = "body A\nnotice 1\n"
+  expect mistake("{top}holliday 2027-01-18") == (3, :unknown_word)
+  expect mistake("{top}holiday") == (3, :bad_date)
+  expect mistake("{top}holiday 2027-02-29") == (3, :bad_date)
+  expect mistake("{top}holiday 1/18/2027") == (3, :bad_date)
+  expect mistake("{top}holiday 2027-12-24 to 2027-12-31") == (3, :second_date)
+  expect mistake("{top}holiday 2027-12-24 2027-12-27") == (3, :second_date)
+  expect mistake("{top}# Winter\rholiday 2027-01-18") == (3, :control_char)
+  expect mistake(concat([top, "holiday 2027-01-18 ", [0xe9]])) == (3, :not_utf8)
+}
+
+type FewDays = Int where 1 <= it <= 4
+
+test "a body is read with its own requirement and holidays, and no others" (
+  written: List<(Requirement, List<FewDays>)>,
+) {
+  var contents = "", expected = List<Body>()
+  for index, (requirement, days) in written {
+    contents += "body Board {index}\nnotice {requirement}\n"
+    for day in days { contents += "holiday 2027-03-0{day}\n" }
+    holidays = Map.of(days, day => (date("2027-03-0{day}"), copy ""))
+    expected.push(Body { name: "Board {index}", requirement, holidays })
+  }
+
+  expect parse(contents) == expected
+}
