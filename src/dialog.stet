@@ -1,0 +1,66 @@
+// The conversation with the clerk: find a body, pick it, and give the date of its meeting.
+import time { Date }
+import unicode
+import extra/fuzzy
+import ./bodies { Body }
+import ./deadlines
+import ./report
+
+// What the clerk is being asked for. The numbers are positions in the list of bodies.
+pub type Question = search | pick(List<Size>) | meeting_date(Size)
+
+// The lines to print in answer to one that was typed, and what to ask after them.
+pub data Reply { lines: List<Text> = [], next: Question }
+
+pub fn Question.prompt(self, bodies: [Body]) -> Text {
+  match self {
+    :search => "Type part of a body's name, or quit:"
+    :pick(_) => "Pick a number, or search again:"
+    :meeting_date(body) => "Meeting date for {bodies[body].name} (YYYY-MM-DD):"
+  }
+}
+
+// Even a single match has to be picked, since a fuzzy match may not be the body that was meant.
+fn search(bodies: [Body], typed: Str) -> Reply {
+  // A capital letter would make the query match case.
+  query = fuzzy.query(unicode.lower_simple(typed))
+  matches = query.best_match_indexes(bodies.map(body => body.name), bodies.size)
+  if matches.is_empty() {
+    return Reply { lines: ["No body matches that."], next: :search }
+  }
+
+  var lines = List<Text>()
+  for index, body in matches { lines.push("  {index + 1}. {bodies[body].name}") }
+  Reply { lines, next: :pick(matches) }
+}
+
+fn pick(matches: [Size], number: Int) -> Reply {
+  if 1 <= number <= matches.size { return Reply { next: :meeting_date(matches[number - 1]) } }
+  Reply { lines: ["The list has no number {number}."], next: :pick(matches) }
+}
+
+fn give_deadline(bodies: [Body], picked: Size, typed: Str) -> Reply {
+  meeting = Date.parse(typed) else return Reply {
+    lines: ["That isn't a real date like 2027-01-19. An empty line goes back."],
+    next: :meeting_date(picked),
+  }
+
+  body = bodies[picked]
+  Reply {
+    lines: report.deadline_lines(body, meeting, deadlines.deadline(body, meeting)) + [""],
+    next: :search,
+  }
+}
+
+// Returns none if the clerk has finished.
+pub fn Question.answer(self, bodies: [Body], line: Str) -> Reply? {
+  typed = unicode.trim(line)
+  if typed.equals_no_case_ascii("quit") { return none }
+  if typed.is_empty() and self is not :search { return Reply { next: :search } }
+
+  match self {
+    :pick(matches) if typed.to_int() is some(number) => pick(matches, number)
+    :search | :pick(_) => search(bodies, typed)
+    :meeting_date(picked) => give_deadline(bodies, picked, typed)
+  }
+}

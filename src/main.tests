@@ -1,0 +1,154 @@
+// These tests run the real main on a simulated machine.
+import server/scenarios { CommandResult, becomes_true, run_command, start_command }
+
+const county = """
+  body City Council
+  notice 3
+  holiday 2027-01-18 King Day
+
+  body Water Board
+  notice 3
+  holiday 2027-01-15
+
+  body École Board of Trustees
+  notice 1
+  holiday 2027-01-01 New Year's Day
+  """
+
+const search_prompt = "Type part of a body's name, or quit:"
+const pick_prompt = "Pick a number, or search again:"
+
+fn with_file(contents: Str, scene: fn()) {
+  scenarios.run(main, autostart: false, files: [("county", contents)], scene)
+}
+
+// Types the lines, and returns all that's printed.
+fn session(input: [u8]) -> Text {
+  result = run_command("county", input: input)
+  expect result.exit_code == 0 and result.stderr == ""
+  result.stdout
+}
+
+fn menu(typed: Str) -> List<Text> {
+  session("{typed}\n").lines().filter(line => line.starts_with("  ")).map(line => copy line.trim())
+}
+
+test "the clerk finds a body, picks it and gets its deadline" with scenarios {
+  expected = """
+    {search_prompt}
+      1. City Council
+    {pick_prompt}
+    Meeting date for City Council (YYYY-MM-DD):
+    City Council meets Tue 2027-01-19
+      Post by Wed 2027-01-13 (3 business days ahead)
+      Skipped Tue 2027-01-19  meeting day
+      Skipped Mon 2027-01-18  holiday: King Day
+      Skipped Sun 2027-01-17  weekend
+      Skipped Sat 2027-01-16  weekend
+
+    {search_prompt}
+
+    """
+  with_file(county, () => {
+    expect session("cncl\n1\n2027-01-19\nquit\nwater\n") == expected
+  })
+}
+
+test "a body skips its own holiday, and not the one that was just skipped for another"
+    with scenarios {
+  expected = """
+    Water Board meets Tue 2027-01-19
+      Post by Wed 2027-01-13 (3 business days ahead)
+      Skipped Tue 2027-01-19  meeting day
+      Skipped Sun 2027-01-17  weekend
+      Skipped Sat 2027-01-16  weekend
+      Skipped Fri 2027-01-15  holiday
+
+    """
+  with_file(county, () => {
+    expect session("city\n1\n2027-01-19\nwater\n1\n2027-01-19\n").contains(expected)
+  })
+}
+
+test "a search ignores case, accents and the order of words" with scenarios {
+  with_file(county, () => {
+    expect menu("board") == ["1. Water Board", "2. École Board of Trustees"]
+    expect menu("COUNCIL city") == ["1. City Council"]
+    expect menu("ecole") == ["1. École Board of Trustees"]
+    expect menu("ÉCOLE") == ["1. École Board of Trustees"]
+    expect menu("") == ["1. City Council", "2. Water Board", "3. École Board of Trustees"]
+    expect session("zoo\n") == "{search_prompt}\nNo body matches that.\n{search_prompt}\n"
+    expect session([0xff, '\n']) == session("zoo\n")
+  })
+}
+
+test "a number picks from the latest list" with scenarios {
+  with_file(county, () => {
+    expect session("city\nboard\n1\n").ends_with("for Water Board (YYYY-MM-DD):\n")
+    expect session("board\n2\n").ends_with("for École Board of Trustees (YYYY-MM-DD):\n")
+  })
+}
+
+test "a number that isn't in the list is asked for again" with scenarios {
+  number = each(0, 3, -1, Int.min_value())
+  with_file(county, () => {
+    expect session("board\n{number}\n1\n").ends_with(
+      "The list has no number {number}.\n{pick_prompt}\nMeeting date for Water Board (YYYY-MM-DD):\n"
+    )
+  })
+}
+
+test "a bad date is asked for again" with scenarios {
+  typed = each("2027-02-29", "1/19/2027", "2027-01", "soon")
+  with_file(county, () => {
+    output = session("ecole\n1\n{typed}\n 2027-01-06 \r\n")
+    expect output.count("That isn't a real date") == 1
+    expect output.contains("  Post by Tue 2027-01-05 (1 business day ahead)\n")
+  })
+}
+
+test "an empty line goes back, and quit works at any question" with scenarios {
+  start = each("city\n", "city\n1\n")
+  with_file(county, () => {
+    expect session("{start}\n") == "{session(start)}{search_prompt}\n"
+    expect session("{start}Quit\nwater\n") == session(start)
+  })
+}
+
+test "a count that runs off the calendar gives no deadline" with scenarios {
+  with_file(county, () => {
+    expect session("city\n1\n0000-01-04\n").contains(
+      "0000-01-04\n  No deadline: the calendar begins less than 3 business days before it\n\n"
+    )
+  })
+}
+
+test "each question is printed before its answer is read" with scenarios {
+  with_file(county, () => {
+    process = start_command("county")
+    expect becomes_true(1s, () => process.stdout() == "{search_prompt}\n")
+    process.type_text("city\n")
+    expect becomes_true(1s, () => process.stdout().ends_with("{pick_prompt}\n"))
+    process.close_input()
+    expect process.wait_for_exit(1s) == 0
+  })
+}
+
+fn refusal(message: Str) -> CommandResult {
+  CommandResult { exit_code: 2, stderr: "notices: {message}\n" }
+}
+
+test "a file with a mistake gives no deadlines at all" with scenarios {
+  with_file("{county}\nholiday 2027-13-01", () => {
+    expect run_command("county", input: "city\n1\n2027-01-19\n")
+      == refusal("line 12: expected a real date, written like 2027-01-18")
+  })
+}
+
+test "an empty or missing file is refused" with scenarios {
+  with_file("# To do\n", () => {
+    expect run_command("county") == refusal("the file has no bodies")
+    expect run_command("other") == refusal("\"other\": no such file or folder")
+    expect run_command("").exit_code == 2
+  })
+}
