@@ -1,10 +1,12 @@
-// The conversation with the clerk: find a body, pick it, and give the date of its meeting.
-import time { Date }
+// The conversation with the clerk: find a body, pick it, and give the date of its meeting. Or
+// give a month, to check all of its meetings.
+import time { Date, YearMonth }
 import unicode
 import extra/fuzzy
-import ./bodies { Body }
+import ./bodies { Body, Meeting }
 import ./deadlines
 import ./report
+import ./schedule
 
 // What the clerk is being asked for. The numbers are positions in the list of bodies.
 pub type Question = search | pick(List<Size>) | meeting_date(Size)
@@ -14,7 +16,7 @@ pub data Reply { lines: List<Text> = [], next: Question }
 
 pub fn Question.prompt(self, bodies: [Body]) -> Text {
   match self {
-    :search => "Type part of a body's name, or quit:"
+    :search => "Type part of a body's name, a month (YYYY-MM) to check, or quit:"
     :pick(_) => "Pick a number, or search again:"
     :meeting_date(body) => "Meeting date for {bodies[body].name} (YYYY-MM-DD):"
   }
@@ -40,16 +42,20 @@ fn pick(matches: [Size], number: Int) -> Reply {
 }
 
 fn give_deadline(bodies: [Body], picked: Size, typed: Str) -> Reply {
-  meeting = Date.parse(typed) else return Reply {
+  date = Date.parse(typed) else return Reply {
     lines: ["That isn't a real date like 2027-01-19. An empty line goes back."],
     next: :meeting_date(picked),
   }
 
   body = bodies[picked]
   Reply {
-    lines: report.deadline_lines(body, meeting, deadlines.deadline(body, meeting)) + [""],
+    lines: report.deadline_lines(body, Meeting { date }, deadlines.deadline(body, date)) + [""],
     next: :search,
   }
+}
+
+fn check_month(bodies: [Body], month: YearMonth) -> Reply {
+  Reply { lines: report.month_lines(bodies, month, schedule.check(bodies, month)), next: :search }
 }
 
 // Returns none if the clerk has finished.
@@ -60,6 +66,7 @@ pub fn Question.answer(self, bodies: [Body], line: Str) -> Reply? {
 
   match self {
     :pick(matches) if typed.to_int() is some(number) => pick(matches, number)
+    :search | :pick(_) if YearMonth.parse(typed) is some(month) => check_month(bodies, month)
     :search | :pick(_) => search(bodies, typed)
     :meeting_date(picked) => give_deadline(bodies, picked, typed)
   }

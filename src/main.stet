@@ -12,7 +12,7 @@ import ./office_file
 
 // Gives the last day on which a public body's meeting notice can be posted.
 data Options {
-  file: cli.File,  // the bodies, with their notice rules and holidays
+  file: cli.File,  // the bodies, with their notice rules, holidays and meetings
 }
 
 Options is cli.Cli { file as "FILE" }

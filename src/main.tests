@@ -5,6 +5,8 @@ const county = """
   body City Council
   notice 3
   holiday 2027-01-18 King Day
+  meeting 2027-01-19 Budget hearing
+  meeting 2027-02-01
 
   body Water Board
   notice 3
@@ -13,9 +15,10 @@ const county = """
   body École Board of Trustees
   notice 1
   holiday 2027-01-01 New Year's Day
+  meeting 2027-01-04
   """
 
-const search_prompt = "Type part of a body's name, or quit:"
+const search_prompt = "Type part of a body's name, a month (YYYY-MM) to check, or quit:"
 const pick_prompt = "Pick a number, or search again:"
 
 fn with_file(contents: Str, scene: fn()) {
@@ -123,6 +126,35 @@ test "a count that runs off the calendar gives no deadline" with scenarios {
   })
 }
 
+test "a month lists its meetings, with the earliest deadline first" with scenarios {
+  expected = """
+    {search_prompt}
+    January 2027 has 2 meetings.
+
+    École Board of Trustees meets Mon 2027-01-04
+      Post by Thu 2026-12-31 (1 business day ahead)
+      Skipped Mon 2027-01-04  meeting day
+      Skipped Sun 2027-01-03  weekend
+      Skipped Sat 2027-01-02  weekend
+      Skipped Fri 2027-01-01  holiday: New Year's Day
+
+    City Council meets Tue 2027-01-19: Budget hearing
+      Post by Wed 2027-01-13 (3 business days ahead)
+      Skipped Tue 2027-01-19  meeting day
+      Skipped Mon 2027-01-18  holiday: King Day
+      Skipped Sun 2027-01-17  weekend
+      Skipped Sat 2027-01-16  weekend
+
+    {search_prompt}
+
+    """
+  with_file(county, () => {
+    expect session("2027-01\n") == expected
+    expect session("board\n2027-02\n").contains("February 2027 has 1 meeting.\n")
+    expect session("2028-01\n").ends_with("January 2028 has 0 meetings.\n\n{search_prompt}\n")
+  })
+}
+
 test "each question is printed before its answer is read" with scenarios {
   with_file(county, () => {
     process = start_command("county")
@@ -141,7 +173,7 @@ fn refusal(message: Str) -> CommandResult {
 test "a file with a mistake gives no deadlines at all" with scenarios {
   with_file("{county}\nholiday 2027-13-01", () => {
     expect run_command("county", input: "city\n1\n2027-01-19\n")
-      == refusal("line 12: expected a real date, written like 2027-01-18")
+      == refusal("line 15: expected a real date, written like 2027-01-18")
   })
 }
 

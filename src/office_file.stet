@@ -4,14 +4,15 @@
 //     body City Council
 //     notice 3
 //     holiday 2027-01-18 Martin Luther King Jr. Day
+//     meeting 2027-01-19 Regular session
 import time { Date }
 import unicode
-import ./bodies { Body, Requirement }
+import ./bodies { Body, Meeting, Requirement }
 
 pub table Problem | message: Str {
   not_utf8        | "the line isn't UTF-8"
   control_char    | "the line has a control character"
-  unknown_word    | "a line has to begin with body, notice, holiday or #"
+  unknown_word    | "a line has to begin with body, notice, holiday, meeting or #"
   before_any_body | "there has to be a body line above this one"
   no_name         | "the body has no name"
   repeated_name   | "another body has this name"
@@ -26,7 +27,7 @@ pub data Mistake { line_number: Int, problem: Problem }
 
 // What one line says.
 type Entry = body(Text) | detail(Detail)
-type Detail = notice(Requirement) | holiday(Date, Text)
+type Detail = notice(Requirement) | holiday(Date, Text) | meeting(Meeting)
 
 // A body whose lines are still being read.
 type Draft {
@@ -34,6 +35,7 @@ type Draft {
   name: Text,
   requirement: Requirement? = none,
   holidays: Map<Date, Text> = Map(),
+  meetings: List<Meeting> = [],
 }
 
 const byte_order_mark: [u8; 3] = [0xef, 0xbb, 0xbf]
@@ -81,6 +83,10 @@ fn parse_line(bytes: [u8]) -> Entry? {
       (date, name) = parse_named_date(rest)
       :detail(:holiday(date, name))
     }
+    "meeting" => {
+      (date, title) = parse_named_date(rest)
+      :detail(:meeting(Meeting { date, title }))
+    }
     else => fail Problem.unknown_word
   }
 }
@@ -97,12 +103,13 @@ fn Draft.add(edit self, detail: Detail) {
       if not names.is_empty() and not name.is_empty() { names += "; " }
       names += name
     }
+    :meeting(meeting) => @meetings.push(meeting)
   }
 }
 
 fn Draft.finish(self) -> Body {
   requirement = @requirement else fail Mistake { line_number: @line_number, problem: :no_notice }
-  Body { name: @name, requirement, holidays: @holidays }
+  Body { name: @name, requirement, holidays: @holidays, meetings: @meetings }
 }
 
 // Returns the bodies in the file's order, or fails with a Mistake.

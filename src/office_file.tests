@@ -66,6 +66,16 @@ test "a holiday that can't be read is never passed over" {
   expect mistake(concat([top, "holiday 2027-01-18 ", [0xe9]])) == (3, :not_utf8)
 }
 
+test "a body's meetings are read, with or without a title" {
+  bodies = parse("body A\nnotice 1\nmeeting 2027-01-19 Budget hearing\nmeeting 2027-01-05")
+  expect bodies[0].meetings == [
+    Meeting { date: date("2027-01-19"), title: "Budget hearing" },
+    Meeting { date: date("2027-01-05") },
+  ]
+  expect mistake("body A\nnotice 1\nmeeting 2027-01-32") == (3, :bad_date)
+  expect mistake("body A\nnotice 1\nmeeting 2027-01-05 and 2027-01-19") == (3, :second_date)
+}
+
 type FewDays = Int where 1 <= it <= 4
 
 test "a body is read with its own requirement and holidays, and no others" (

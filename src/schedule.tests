@@ -1,0 +1,53 @@
+import ./helpers { date }
+
+const march = YearMonth { year: 2027, month: 3 }
+
+fn board(requirement: Int, meetings: [Str], holidays: [Str] = []) -> Body {
+  Body {
+    name: "Board",
+    requirement,
+    holidays: Map.of(holidays, day => (date(day), copy "")),
+    meetings: meetings.map(day => Meeting { date: date(day) }),
+  }
+}
+
+fn summary(bodies: [Body], month: YearMonth = march) -> List<Text> {
+  check(bodies, month).map(notice => {
+    due = if notice.deadline is some(found) { "{found.date}" } else { "none" }
+    "{notice.body} {notice.meeting.date} {due}"
+  })
+}
+
+test "a month has its first and last days, and none from another month or year" {
+  meetings = ["2027-04-01", "2027-03-31", "2028-03-15", "2027-03-01", "2027-02-28"]
+  expect summary([board(1, meetings)]) == ["0 2027-03-01 2027-02-26", "0 2027-03-31 2027-03-30"]
+}
+
+test "bodies that meet on one day each count with their own holidays" {
+  expect summary([board(2, ["2027-03-10"]), board(2, ["2027-03-10"], ["2027-03-09"])])
+    == ["1 2027-03-10 2027-03-05", "0 2027-03-10 2027-03-08"]
+}
+
+test "the order is by deadline, and ties keep the file's order" {
+  expect summary([
+    board(1, ["2027-03-10"]),
+    board(3, ["2027-03-12"]),
+    board(10, ["2027-03-15"]),
+    board(1, ["2027-03-10"]),
+  ])
+    == [
+      "2 2027-03-15 2027-03-01",
+      "0 2027-03-10 2027-03-09",
+      "1 2027-03-12 2027-03-09",
+      "3 2027-03-10 2027-03-09",
+    ]
+}
+
+test "two meetings of one body on one day are both listed" {
+  expect check([board(1, ["2027-03-10", "2027-03-10"])], march).size == 2
+}
+
+test "a meeting with no deadline is listed first" {
+  expect summary([board(1, ["0000-01-05", "0000-01-02"])], YearMonth { year: 0, month: 1 })
+    == ["0 0000-01-02 none", "0 0000-01-05 0000-01-04"]
+}
