@@ -1,5 +1,5 @@
 // A public body, and the days on which it does business.
-import time { Date }
+import time { Date, Year }
 
 // A deadline is itself counted, so no deadline could give 0 business days of notice.
 pub type Requirement = Int where it >= 1
@@ -16,4 +16,16 @@ pub data Body {
 // The spec's meaning of a business day. Only claims use this. Monday is 1 and Friday is 5.
 pub spec fn Body.is_business_day(self, date: Date) -> Bool {
   1 <= date.weekday() <= 5 and not @holidays.has(date)
+}
+
+// Returns the years from `first` to `last` in which the body has no holiday. That often means that
+// its list hasn't been entered, and a count without it would give too late a deadline.
+pub fn Body.years_without_holidays(self, first: Year, last: Year) -> List<Int> {
+  declared = Set.of(@holidays.map((date, _) => Int(date.year)))
+  var years = List<Int>()
+  for year in first..=last {
+    if not declared.has(year) { years.push(year) }
+  }
+
+  years
 }

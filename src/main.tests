@@ -137,6 +137,7 @@ test "a month lists its meetings, with the earliest deadline first" with scenari
       Skipped Sun 2027-01-03  weekend
       Skipped Sat 2027-01-02  weekend
       Skipped Fri 2027-01-01  holiday: New Year's Day
+      Warning: this body has no holidays declared for 2026
 
     City Council meets Tue 2027-01-19: Budget hearing
       Post by Wed 2027-01-13 (3 business days ahead)
@@ -152,6 +153,21 @@ test "a month lists its meetings, with the earliest deadline first" with scenari
     expect session("2027-01\n") == expected
     expect session("board\n2027-02\n").contains("February 2027 has 1 meeting.\n")
     expect session("2028-01\n").ends_with("January 2028 has 0 meetings.\n\n{search_prompt}\n")
+  })
+}
+
+fn warned_years(meeting: Str) -> List<Text> {
+  output = session("city\n1\n{meeting}\n")
+  output.lines().filter(line => line.contains("Warning")).map(line => copy line.last_bytes(4))
+}
+
+test "a count through a year with no declared holidays comes with a warning" with scenarios {
+  with_file(county, () => {
+    expect warned_years("2027-06-15").is_empty()
+    expect warned_years("2028-01-01").is_empty()
+    expect warned_years("2028-01-04") == ["2028"]
+    expect warned_years("2027-01-04") == ["2026"]
+    expect warned_years("2030-01-02") == ["2029", "2030"]
   })
 }
 

@@ -30,6 +30,11 @@ pub fn deadline_lines(body: Body, meeting: Meeting, deadline: Deadline?) -> List
     lines.push("  Skipped {day_text(day.date)}  {reason_text(day.reason)}")
   }
 
+  eve = meeting.date.plus_days(-1) else panic("a deadline comes before its meeting")
+  for year in body.years_without_holidays(due.date.year, eve.year) {
+    lines.push("  Warning: this body has no holidays declared for {year}")
+  }
+
   lines
 }
 
