@@ -1,0 +1,39 @@
+#!/bin/sh
+# Runs the built program, $PROGRAM, on a large office and on the longest counts that there can be.
+set -eu
+
+# Checks how many lines of the output match a pattern.
+expect_lines() {
+  found=$(grep -c -- "$2" out || true)
+  [ "$found" = "$1" ] || { echo "expected $1 lines with '$2', but found $found"; exit 1; }
+}
+
+# There are 5,000 bodies, each with 20 years of holidays and meetings. The odd ones close on the 18th.
+awk 'BEGIN {
+  for (body = 1; body <= 5000; body++) {
+    printf "body District %d Board\nnotice 3\n", body
+    for (year = 2020; year < 2040; year++) for (month = 1; month <= 12; month++) {
+      printf "holiday %d-%02d-%s Closed\n", year, month, body % 2 ? "18" : "01"
+      printf "meeting %d-%02d-19\n", year, month
+    }
+  }
+}' > office
+
+printf '2027-01\n' | "$PROGRAM" office > out
+expect_lines 1 '^January 2027 has 5,000 meetings.$'
+expect_lines 2500 'Post by Wed 2027-01-13'
+expect_lines 2500 'Post by Thu 2027-01-14'
+
+printf 'board\n4321\n2027-01-19\n' | "$PROGRAM" office > out
+expect_lines 5000 '^  [0-9]*\. District'
+expect_lines 1 '^District 4321 Board meets'
+expect_lines 1 'Post by Wed 2027-01-13'
+
+# The calendar is 521,775 whole weeks, from a Saturday to a Friday. So there are 2,608,874 weekdays
+# before its last day.
+printf 'body Longest\nnotice 2608874\nbody Beyond\nnotice 2608875\n' > office
+printf 'body Endless\nnotice 9223372036854775807\n' >> office
+printf '%s\n1\n9999-12-31\n' longest beyond endless | "$PROGRAM" office > out
+expect_lines 1 'Post by Mon 0000-01-03'
+expect_lines 1043548 '  weekend$'
+expect_lines 2 'No deadline'
