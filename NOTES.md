@@ -18,3 +18,19 @@
 5. Every day that was skipped is listed, once, with a true reason, and no other day is.
 6. A month's check leaves out no meeting of that month, and gives each the deadline that it has alone.
 7. A mistake in the list of bodies is never passed over, since a lost holiday would make a notice late.
+
+## Other rules
+- Weekends are Saturday and Sunday, for every body.
+- A meeting may be on a weekend or a holiday, and is counted like any other.
+- A skipped day gets one reason: the meeting day, or else a holiday, or else the weekend.
+- A meeting belongs to the month in which it's held, even if its deadline is in an earlier one.
+  Meetings with the same deadline keep the file's order, and one with no deadline comes first.
+- A search matches the typed letters in order, whatever their case or accents, and its words in any
+  order. Every match is listed, best first, and even a single match has to be picked.
+- `quit` and a month are never searched for. Nor is a number, while a list is waiting for a pick.
+- A number that isn't in the list, or a date that isn't real, is asked for again.
+- Dates run from 0000-01-01 to 9999-12-31. A count that would pass the first of those gives "No deadline".
+- Two holidays of one body on one date are one skipped day with both names. A repeated meeting line is
+  listed twice.
+- A file is refused if it has no bodies, two names that differ only in case or spacing, a control
+  character other than a tab, or a second YYYY-MM-DD date on a holiday or meeting line, as in a range.
