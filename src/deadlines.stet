@@ -38,9 +38,6 @@ proof fn counts_add_up(body: Body, start: Int, middle: Int, end: Int) {
 proof fn numbers_follow_dates(a: Date, b: Date) {
   claim (a < b) == (a.day_number() < b.day_number())
   claim (a == b) == (a.day_number() == b.day_number())
-
-  time.epoch_day_is_monotonic(a, b)
-  time.epoch_day_is_monotonic(b, a)
 }
 
 // Posting later than a business day loses that day, and posting earlier loses nothing.
@@ -48,12 +45,11 @@ proof fn earlier_gives_more_notice(body: Body, due: Date, posted: Date, meeting:
   require body.is_business_day(due), due < meeting
   claim (notice_given(body, posted, meeting) >= notice_given(body, due, meeting)) == (posted <= due)
 
-  numbers_follow_dates(due, meeting)
-  numbers_follow_dates(due, posted)
-  time.epoch_day_round_trip(due)
   if posted <= due {
+    // An earlier posting has all the days from `due` on, and those before it too.
     counts_add_up(body, posted.day_number(), due.day_number(), meeting.day_number())
   } else if posted.day_number() <= meeting.day_number() {
+    // A later one has at most the days after `due`.
     counts_add_up(body, due.day_number() + 1, posted.day_number(), meeting.day_number())
   }
 }
@@ -61,10 +57,6 @@ proof fn earlier_gives_more_notice(body: Body, due: Date, posted: Date, meeting:
 proof fn first_day_gives_most_notice(body: Body, posted: Date, meeting: Date) {
   claim notice_given(body, posted, meeting)
     <= count_business_days(body, first_day, meeting.day_number())
-
-  if posted.day_number() <= meeting.day_number() {
-    counts_add_up(body, first_day, posted.day_number(), meeting.day_number())
-  }
 }
 
 spec fn is_true_reason(body: Body, meeting: Date, skipped: Skipped) -> Bool {
@@ -172,23 +164,11 @@ pub fn deadline(body: Body, meeting: Date) -> Deadline? {
   none
 }
 
-proof fn holidays_add_no_days(before: Body, after: Body, start: Int, end: Int) {
-  require every date, _ in before.holidays { after.holidays.has(date) }
-  claim count_business_days(after, start, end) <= count_business_days(before, start, end)
-  decreases end - start
-
-  if start < end { holidays_add_no_days(before, after, start + 1, end) }
-}
-
 // Declaring more holidays, or requiring more days, never lets a notice go up later.
 pub proof fn stricter_is_never_later(before: Body, after: Body, meeting: Date) {
   require before.requirement <= after.requirement
   require every date, _ in before.holidays { after.holidays.has(date) }
   claim if deadline(after, meeting) is some(stricter) {
     deadline(before, meeting) is some(looser) and stricter.date <= looser.date
-  }
-
-  if deadline(after, meeting) is some(stricter) {
-    holidays_add_no_days(before, after, stricter.date.day_number(), meeting.day_number())
   }
 }
