@@ -77,6 +77,7 @@ fn reason_closed(body: Body, date: Date) -> Reason? {
 // too late to have one.
 pub fn deadline(body: Body, meeting: Date) -> Deadline? {
   claim terminates
+  claim never panics
 
   // The deadline is a business day, and gives exactly the notice that the body requires.
   claim if result is some(due) {
