@@ -67,6 +67,16 @@ spec fn is_true_reason(body: Body, meeting: Date, skipped: Skipped) -> Bool {
   }
 }
 
+// Where several reasons are true, the meeting day comes first, then a holiday, and then the
+// weekend.
+spec fn is_first_reason(body: Body, meeting: Date, skipped: Skipped) -> Bool {
+  match skipped.reason {
+    :meeting_day => true
+    :holiday(_) => skipped.date != meeting
+    :weekend => skipped.date != meeting and not body.holidays.has(skipped.date)
+  }
+}
+
 // Returns why the body does no business on a date, or none if it's a business day.
 fn reason_closed(body: Body, date: Date) -> Reason? {
   if body.holidays.get(date) is some(name) { return :holiday(name) }
@@ -101,13 +111,15 @@ pub fn deadline(body: Body, meeting: Date) -> Deadline? {
     }
   }
 
-  // Each is listed once, latest first, with a true reason.
+  // Each is listed once, latest first, with the first reason that's true of it.
   claim if result is some(due) {
     every i in 1..due.skipped.size { due.skipped[i].date < due.skipped[i - 1].date }
   }
 
   claim if result is some(due) {
-    every day in due.skipped { is_true_reason(body, meeting, day) }
+    every day in due.skipped {
+      is_true_reason(body, meeting, day) and is_first_reason(body, meeting, day)
+    }
   }
 
   var skipped: List<Skipped> = [Skipped { date: meeting, reason: :meeting_day }]
@@ -119,6 +131,7 @@ pub fn deadline(body: Body, meeting: Date) -> Deadline? {
       is_true_reason(body, meeting, day) and number <= day.date.day_number()
     }
 
+    invariant every day in skipped { is_first_reason(body, meeting, day) }
     invariant every i in 1..skipped.size { skipped[i].date < skipped[i - 1].date }
     invariant every other: Date {
       skipped.any(day => day.date == other)

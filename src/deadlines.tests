@@ -33,6 +33,13 @@ test "a meeting on a holiday needs no more notice than any other" {
   expect due_date(council(2, [("2027-01-14", "")]), "2027-01-14") == "2027-01-12"
 }
 
+test "the meeting day is skipped as that, even on a holiday or a weekend" {
+  meeting = each("2027-01-14", "2027-01-16")
+  holidays: List<(Str, Str)> = if each(true, false) { [(meeting, "Founders' Day")] } else { [] }
+  due = deadline(council(1, holidays), date(meeting)) else panic("there's a deadline")
+  expect due.skipped == [Skipped { date: date(meeting), reason: :meeting_day }]
+}
+
 test "a holiday on a weekend is skipped once, and isn't moved to the Friday" {
   due = deadline(council(1, [("2027-12-25", "Christmas")]), date("2027-12-27"))
     else panic("there's a deadline")
@@ -72,13 +79,18 @@ test "matches a model that tries each day" (
 
   expected = open_days.filter(posted => open_days.count(day => day >= posted) >= requirement).max()
     else panic("the model starts early enough")
-  var skipped = List<Date>()
+  var skipped = List<Skipped>()
   for day in reverse expected..=meeting {
-    if not open_days.has(day) { skipped.push(model_date(day)) }
+    if open_days.has(day) { continue }
+    var reason = Reason.weekend
+    if holidays.any(holiday => holiday == day) { reason = :holiday("Day {day}") }
+    if day == meeting { reason = :meeting_day }
+    skipped.push(Skipped { date: model_date(day), reason })
   }
 
-  body = Body { name: "", requirement, holidays: Map.of(holidays, day => (model_date(day), "")) }
+  named = Map.of(holidays, day => (model_date(day), "Day {day}"))
+  body = Body { name: "", requirement, holidays: named }
   due = deadline(body, model_date(meeting)) else panic("there's a deadline")
   expect due.date == model_date(expected)
-  expect due.skipped.map(day => day.date) == skipped
+  expect due.skipped == skipped
 }
