@@ -10,6 +10,24 @@ spec fn is_held_in(meeting: Meeting, month: YearMonth) -> Bool {
   meeting.date.year == month.year and meeting.date.month == month.month
 }
 
+// True if `a` has an earlier deadline than `b`, or has none while `b` has one.
+spec fn is_due_before(a: Notice, b: Notice) -> Bool {
+  b.deadline is some(later) and if a.deadline is some(earlier) { earlier.date < later.date }
+}
+
+// True if the file gives `a`'s meeting above `b`'s.
+spec fn is_written_above(bodies: [Body], a: Notice, b: Notice) -> Bool {
+  a.body < b.body
+    or a.body == b.body < bodies.size
+      and appears_before(bodies[a.body].meetings, a.meeting, b.meeting)
+}
+
+spec fn is_in_file_order(bodies: [Body], notices: [Notice]) -> Bool {
+  every j in 0..notices.size {
+    every i in 0..j { is_written_above(bodies, notices[i], notices[j]) }
+  }
+}
+
 // A meeting that has no deadline comes first, since it's already too late for it.
 fn Notice.urgency(self) -> Int {
   if @deadline is some(due) { due.date.day_number() } else { Int.min_value() }
@@ -40,9 +58,29 @@ pub fn check(bodies: [Body], month: YearMonth) -> List<Notice> {
       and notice.deadline == deadline(bodies[notice.body], notice.meeting.date)
   }
 
+  // The earliest deadline is first, and meetings with the same one keep the file's order.
+  claim every j in 0..result.size {
+    every i in 0..j { not is_due_before(result[j], result[i]) }
+  }
+
+  claim every j in 0..result.size {
+    every i in 0..j {
+      is_due_before(result[i], result[j]) or is_written_above(bodies, result[i], result[j])
+    }
+  }
+
   var notices = List<Notice>()
   for index, body in bodies {
-    for meeting in body.meetings {
+    invariant every notice in notices { notice.body < index }
+    invariant is_in_file_order(bodies, notices)
+
+    for at, meeting in body.meetings {
+      invariant every notice in notices {
+        notice.body < index or notice.body == index and body.meetings[..at].has(notice.meeting)
+      }
+
+      invariant is_in_file_order(bodies, notices)
+
       if meeting.date.year_month() == month {
         notices.push(Notice { body: index, meeting, deadline: deadline(body, meeting.date) })
       }

@@ -1,3 +1,4 @@
+import time { Date }
 import ./helpers { date }
 
 const march = YearMonth { year: 2027, month: 3 }
@@ -50,4 +51,39 @@ test "two meetings of one body on one day are both listed" {
 test "a meeting with no deadline is listed first" {
   expect summary([board(1, ["0000-01-05", "0000-01-02"])], YearMonth { year: 0, month: 1 })
     == ["0 0000-01-02 none", "0 0000-01-05 0000-01-04"]
+}
+
+// These days run from the end of February into March, and are few enough that deadlines often tie.
+type NearbyDay = Int where -3 <= it <= 9
+type FewDays = Int where 1 <= it <= 4
+data DrawnBody { requirement: FewDays, holidays: List<NearbyDay>, meetings: List<NearbyDay> }
+
+fn nearby_date(day: Int) -> Date {
+  date("2027-03-01").plus_days(day) else panic("it's near 2027")
+}
+
+test "the order is that of going through the file once for each day" (drawn: List<DrawnBody>) {
+  bodies = drawn.map(body => Body {
+    name: "Board",
+    requirement: body.requirement,
+    holidays: Map.of(body.holidays, day => (nearby_date(day), copy "")),
+    meetings: List.filled_by(body.meetings.size, at => Meeting {
+      date: nearby_date(body.meetings[at]),
+      title: "Session {at}",
+    }),
+  })
+
+  var expected = List<Notice>()
+  for day in -20..10 {
+    for index, body in bodies {
+      for meeting in body.meetings.filter(meeting => meeting.date.month == 3) {
+        due = deadline(body, meeting.date) else panic("there's a deadline")
+        if due.date == nearby_date(day) {
+          expected.push(Notice { body: index, meeting, deadline: due })
+        }
+      }
+    }
+  }
+
+  expect check(bodies, march) == expected
 }
