@@ -3,10 +3,15 @@ import time { Date, YearMonth }
 import ./bodies { Body, Meeting }
 import ./deadlines { Deadline, Reason }
 import ./schedule { Notice }
+import ./wording
 
 const weekday_names: [Str; 7] = ["Mon", "Tue", "Wed", "Thu", "Fri", "Sat", "Sun"]
 
-fn day_text(date: Date) -> Text { "{weekday_names[date.weekday() - 1]} {date}" }
+fn day_text(date: Date) -> Text {
+  claim result == wording.day(date)
+
+  "{weekday_names[date.weekday() - 1]} {date}"
+}
 
 fn reason_text(reason: Reason) -> Text {
   match reason {
@@ -17,6 +22,8 @@ fn reason_text(reason: Reason) -> Text {
 }
 
 pub fn deadline_lines(body: Body, meeting: Meeting, deadline: Deadline?) -> List<Text> {
+  claim result.map(line => line.bytes) == wording.answer(body, meeting, deadline)
+
   title = if meeting.title.is_empty() { "" } else { ": {meeting.title}" }
   var lines: List<Text> = ["{body.name} meets {day_text(meeting.date)}{title}"]
   notice = body.requirement.with_noun("business day", "business days")
@@ -26,12 +33,20 @@ pub fn deadline_lines(body: Body, meeting: Meeting, deadline: Deadline?) -> List
   }
 
   lines.push("  Post by {day_text(due.date)} ({notice} ahead)")
-  for day in due.skipped {
+  spec top = lines.map(line => line.bytes)
+  for at, day in due.skipped {
+    invariant lines.map(line => line.bytes) == top + due.skipped[..at].map(wording.skipped_line)
+
     lines.push("  Skipped {day_text(day.date)}  {reason_text(day.reason)}")
   }
 
   eve = meeting.date.plus_days(-1) else panic("a deadline comes before its meeting")
-  for year in body.years_without_holidays(due.date.year, eve.year) {
+  prove range_list(due.date.year, eve.year + 1) == wording.counted_years(due.date, meeting.date)
+  years = body.years_without_holidays(due.date.year, eve.year)
+  spec above = lines.map(line => line.bytes)
+  for at, year in years {
+    invariant lines.map(line => line.bytes) == above + years[..at].map(wording.warning)
+
     lines.push("  Warning: this body has no holidays declared for {year}")
   }
 
@@ -39,9 +54,16 @@ pub fn deadline_lines(body: Body, meeting: Meeting, deadline: Deadline?) -> List
 }
 
 pub fn month_lines(bodies: [Body], month: YearMonth, notices: [Notice]) -> List<Text> {
+  proved require every notice in notices { notice.body < bodies.size }
+  claim result.map(line => line.bytes) == wording.month_answer(bodies, month, notices)
+
   count = notices.size.with_noun("meeting", "meetings")
   var lines: List<Text> = ["{time.month_names[month.month - 1]} {month.year} has {count}.", ""]
-  for notice in notices {
+  spec top = lines.map(line => line.bytes)
+  for at, notice in notices {
+    invariant lines.map(line => line.bytes)
+      == top + notices[..at].flat_map(each => wording.notice_answer(bodies, each))
+
     lines.append(deadline_lines(bodies[notice.body], notice.meeting, notice.deadline))
     lines.push("")
   }

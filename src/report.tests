@@ -1,0 +1,28 @@
+import ./deadlines
+import ./helpers { date }
+
+type NearbyYear = Int where 2024 <= it <= 2028
+type DaysFromNewYear = Int where -3 <= it <= 6
+type UpToThreeYears = Int where 1 <= it <= 780
+
+test "a year gets a warning if the count has a day in it and the body has no holiday in it" (
+  declared: List<NearbyYear>,
+  offset: DaysFromNewYear,
+  requirement: UpToThreeYears,
+) {
+  holidays = Map.of(declared, year => (date("{year}-07-04"), copy ""))
+  body = Body { name: "Board", requirement, holidays }
+  meeting = date("2028-01-01").plus_days(offset) else panic("it's near 2028")
+  due = deadlines.deadline(body, meeting) else panic("there's a deadline")
+
+  var expected = List<Text>()
+  for number in due.date.day_number()..meeting.day_number() {
+    year = Date.from_day_number(number).year
+    if not declared.any(each => each == year) {
+      expected.push_unique("  Warning: this body has no holidays declared for {year}")
+    }
+  }
+
+  lines = deadline_lines(body, Meeting { date: meeting }, due)
+  expect lines[2 + due.skipped.size..] == expected
+}

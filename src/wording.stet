@@ -1,0 +1,78 @@
+// What an answer has to say, for claims alone. It shares nothing with report.stet, which builds the
+// real lines, so that a slip in either one is caught by the other.
+import time { Date, YearMonth }
+import ./bodies { Body, Meeting }
+import ./deadlines { Deadline, Skipped }
+import ./schedule { Notice }
+
+pub spec fn day(date: Date) -> [u8] {
+  match date.weekday() {
+    1 => "Mon {date}"
+    2 => "Tue {date}"
+    3 => "Wed {date}"
+    4 => "Thu {date}"
+    5 => "Fri {date}"
+    6 => "Sat {date}"
+    else => "Sun {date}"
+  }
+}
+
+spec fn heading(body: Body, meeting: Meeting) -> [u8] {
+  start = "{body.name} meets " + day(meeting.date)
+  if meeting.title.is_empty() { start } else { start + ": {meeting.title}" }
+}
+
+spec fn requirement(body: Body) -> [u8] {
+  decimal_with_commas(body.requirement)
+    + if body.requirement == 1 { " business day" } else { " business days" }
+}
+
+pub spec fn skipped_line(skipped: Skipped) -> [u8] {
+  start = "  Skipped " + day(skipped.date)
+  match skipped.reason {
+    :meeting_day => start + "  meeting day"
+    :weekend => start + "  weekend"
+    :holiday(name) => if name.is_empty() {
+      start + "  holiday"
+    } else {
+      start + "  holiday: {name}"
+    }
+  }
+}
+
+// The years that a count passes through, from the deadline up to the day before the meeting.
+pub spec fn counted_years(due: Date, meeting: Date) -> [Int] {
+  is_new_years_day = meeting.month == 1 and meeting.day == 1
+  range_list(due.year, if is_new_years_day { meeting.year } else { meeting.year + 1 })
+}
+
+pub spec fn warning(year: Int) -> [u8] {
+  "  Warning: this body has no holidays declared for " + signed_decimal(year)
+}
+
+// The lines that give one meeting's deadline.
+pub spec fn answer(body: Body, meeting: Meeting, deadline: Deadline?) -> [[u8]] {
+  due = deadline else return [
+    heading(body, meeting),
+    "  No deadline: the calendar begins less than " + requirement(body) + " before it",
+  ]
+
+  [heading(body, meeting), "  Post by " + day(due.date) + " (" + requirement(body) + " ahead)"]
+    + due.skipped.map(skipped_line)
+    + counted_years(due.date, meeting.date)
+      .filter(year => not body.has_holiday_in(year))
+      .map(warning)
+}
+
+pub spec fn notice_answer(bodies: [Body], notice: Notice) -> [[u8]] {
+  body = bodies.get(notice.body) else return []
+  answer(body, notice.meeting, notice.deadline) + [""]
+}
+
+// The lines that give a month's meetings.
+pub spec fn month_answer(bodies: [Body], month: YearMonth, notices: [Notice]) -> [[u8]] {
+  count = decimal_with_commas(notices.size)
+    + if notices.size == 1 { " meeting" } else { " meetings" }
+  ["{time.month_names[month.month - 1]} {month.year} has " + count + ".", ""]
+    + notices.flat_map(notice => notice_answer(bodies, notice))
+}
