@@ -7,6 +7,7 @@ import ./bodies { Body, Meeting }
 import ./deadlines
 import ./report
 import ./schedule
+import ./wording
 
 // What the clerk is being asked for. The numbers are positions in the list of bodies.
 pub type Question = search | pick(List<Size>) | meeting_date(Size)
@@ -15,6 +16,11 @@ pub type Question = search | pick(List<Size>) | meeting_date(Size)
 pub data Reply { lines: List<Text> = [], next: Question }
 
 pub fn Question.prompt(self, bodies: [Body]) -> Text {
+  // The date is asked for under the name of the body that will be counted.
+  claim if self is :meeting_date(picked) {
+    picked < bodies.size and result == "Meeting date for {bodies[picked].name} (YYYY-MM-DD):"
+  }
+
   match self {
     :search => "Type part of a body's name, a month (YYYY-MM) to check, or quit:"
     :pick(_) => "Pick a number, or search again:"
@@ -24,6 +30,8 @@ pub fn Question.prompt(self, bodies: [Body]) -> Text {
 
 // Even a single match has to be picked, since a fuzzy match may not be the body that was meant.
 fn search(bodies: [Body], typed: Str) -> Reply {
+  claim result.next is :search or is_menu(result, bodies)
+
   // A capital letter would make the query match case.
   query = fuzzy.query(unicode.lower_simple(typed))
   matches = query.best_match_indexes(bodies.map(body => body.name), bodies.size)
@@ -58,8 +66,57 @@ fn check_month(bodies: [Body], month: YearMonth) -> Reply {
   Reply { lines: report.month_lines(bodies, month, schedule.check(bodies, month)), next: :search }
 }
 
+// True if the reply prints a list, and each of its numbers will pick the body that's named beside
+// it.
+spec fn is_menu(reply: Reply, bodies: [Body]) -> Bool {
+  reply.next is :pick(matches)
+    and reply.lines.size == matches.size
+    and every index, body in matches {
+      body < bodies.size
+        and reply.lines[index] == "  " + signed_decimal(index + 1) + ". " + bodies[body].name
+    }
+}
+
 // Returns none if the clerk has finished.
 pub fn Question.answer(self, bodies: [Body], line: Str) -> Reply? {
+  // A list can only be picked from if this reply prints it, or it was already waiting for a pick.
+  claim if result is some(reply) and reply.next is :pick(_) {
+    is_menu(reply, bodies) or reply.next == self and unicode.trim(line).to_int() is not none
+  }
+
+  // A number in the list picks the body at that place, and nothing else ever picks a body.
+  claim if self is :pick(matches)
+      and unicode.trim(line).to_int() is some(number)
+      and 1 <= number <= matches.size {
+    result is some(reply) and reply.next == :meeting_date(matches[number - 1])
+  }
+
+  claim if result is some(reply) and reply.next is :meeting_date(_) {
+    reply.next == self
+      or self is :pick(matches)
+        and unicode.trim(line).to_int() is some(number)
+        and 1 <= number <= matches.size
+  }
+
+  // A date gets the deadline of the body that was picked, for that date.
+  claim if self is :meeting_date(picked) and Date.parse(unicode.trim(line)) is some(date) {
+    picked < bodies.size
+      and result is some(reply)
+      and reply.lines.map(each => each.bytes)
+        == wording.answer(
+          bodies[picked],
+          Meeting { date },
+          deadlines.deadline(bodies[picked], date),
+        ) + [""]
+  }
+
+  // A month gets the check of that month, unless a date is being asked for.
+  claim if self is not :meeting_date(_) and YearMonth.parse(unicode.trim(line)) is some(month) {
+    result is some(reply)
+      and reply.lines.map(each => each.bytes)
+        == wording.month_answer(bodies, month, schedule.check(bodies, month))
+  }
+
   typed = unicode.trim(line)
   if typed.equals_no_case_ascii("quit") { return none }
   if typed.is_empty() and self is not :search { return Reply { next: :search } }
