@@ -16,10 +16,7 @@ pub type Question = search | pick(List<Size>) | meeting_date(Size)
 pub data Reply { lines: List<Text> = [], next: Question }
 
 pub fn Question.prompt(self, bodies: [Body]) -> Text {
-  // The date is asked for under the name of the body that will be counted.
-  claim if self is :meeting_date(picked) {
-    picked < bodies.size and result == "Meeting date for {bodies[picked].name} (YYYY-MM-DD):"
-  }
+  claim result == wording.prompt(bodies, self)
 
   match self {
     :search => "Type part of a body's name, a month (YYYY-MM) to check, or quit:"

@@ -3,6 +3,7 @@
 import time { Date, YearMonth }
 import ./bodies { Body, Meeting }
 import ./deadlines { Deadline, Skipped }
+import ./dialog { Question }
 import ./schedule { Notice }
 
 pub spec fn day(date: Date) -> [u8] {
@@ -75,4 +76,16 @@ pub spec fn month_answer(bodies: [Body], month: YearMonth, notices: [Notice]) ->
     + if notices.size == 1 { " meeting" } else { " meetings" }
   ["{time.month_names[month.month - 1]} {month.year} has " + count + ".", ""]
     + notices.flat_map(notice => notice_answer(bodies, notice))
+}
+
+// A date is asked for under the name of the body that will be counted.
+pub spec fn prompt(bodies: [Body], question: Question) -> [u8] {
+  match question {
+    :search => "Type part of a body's name, a month (YYYY-MM) to check, or quit:"
+    :pick(_) => "Pick a number, or search again:"
+    :meeting_date(picked) => {
+      body = bodies.get(picked) else return []
+      "Meeting date for {body.name} (YYYY-MM-DD):"
+    }
+  }
 }
