@@ -8,6 +8,10 @@
 - **What does it mean to check a month?** It's taken to mean giving the deadline and the skipped days
   of every meeting held in that month. Nothing records when a notice went up, and nothing is compared
   with today's date.
+- **Should a holiday's name be allowed to have numbers at all?** A name is free text, so
+  "Winter closure through Dec 28" can't be told from "July 4 (observed)", and both are read as one
+  day. Refusing every digit would catch the first, and would also refuse "4th of July". For now, only
+  the forms that README.md lists are refused.
 
 ## Rules that must always hold
 1. The deadline is a business day for that body: never a weekend, and never one of its holidays.
@@ -18,6 +22,8 @@
 5. Every day that was skipped is listed, once, with a true reason, and no other day is.
 6. A month's check leaves out no meeting of that month, and gives each the deadline that it has alone.
 7. A mistake in the list of bodies is never passed over, since a lost holiday would make a notice late.
+   Each line is a comment, is blank, or is taken into its own body, or else the whole file is refused.
+   That can't cover a well-formed line that says the wrong thing, or days in a name (see above).
 
 ## Other rules
 - Weekends are Saturday and Sunday, for every body.
@@ -33,4 +39,4 @@
 - Two holidays of one body on one date are one skipped day with both names. A repeated meeting line is
   listed twice.
 - A file is refused if it has no bodies, two names that differ only in case or spacing, a control
-  character other than a tab, or a second YYYY-MM-DD date on a holiday or meeting line, as in a range.
+  character other than a tab, or a name that holds another day (README.md says which forms).

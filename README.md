@@ -46,6 +46,16 @@ Each body has one `notice` line, with its number of business days, and any numbe
 `meeting` lines. The name after a date is optional. If a line can't be read, the program says which,
 gives no deadlines, and exits with 2.
 
+**A line gives one day.** There are no ranges, so a closure needs a line for each of its days. To catch
+one that's written as a range or a list, the program refuses:
+- any name that contains something of the form YYYY-MM-DD
+- a holiday's or meeting's name that begins with a dash, `&`, `and`, `to`, `through` or the like, and
+  then a day, as in `holiday 2027-12-24 - 28 Winter closure` or `… to Dec 28`
+- a holiday's name whose first word is a number of one or two digits, as in `holiday 2027-11-25 26`
+
+It can't catch every wording. `holiday 2027-12-24 Winter closure through Dec 28` is **one** day with
+that name. Nor can it tell that a real date is the wrong one, or that a line was left out.
+
 **Only declared holidays count.** List them for each year, and list the observed day of one that falls
 on a weekend. A deadline comes with a warning if its count passes through a year that has none.
 

@@ -8,6 +8,7 @@
 import time { Date }
 import unicode
 import ./bodies { Body, Meeting, Requirement }
+import ./stray_dates
 
 pub table Problem | message: Str {
   not_utf8        | "the line isn't UTF-8"
@@ -21,6 +22,7 @@ pub table Problem | message: Str {
   bad_notice      | "expected a number of business days, 1 or more"
   bad_date        | "expected a real date, written like 2027-01-18"
   second_date     | "each date needs a line of its own"
+  second_day      | "the name begins like another day: give each date a line, or reword the name"
 }
 
 pub data Mistake { line_number: Int, problem: Problem }
@@ -39,15 +41,6 @@ type Draft {
 }
 
 const byte_order_mark: [u8; 3] = [0xef, 0xbb, 0xbf]
-const date_size = "YYYY-MM-DD".size
-
-fn contains_date(text: [u8]) -> Bool {
-  for end in date_size..=text.size {
-    if Date.parse(text[end - date_size..end]) is not none { return true }
-  }
-
-  false
-}
 
 // Reads a date, and the name that may follow it.
 fn parse_named_date(text: Str) -> (Date, Text) {
@@ -56,7 +49,8 @@ fn parse_named_date(text: Str) -> (Date, Text) {
   name = rest else ""
 
   // Otherwise "2027-12-24 to 2027-12-31" would quietly be one day with an odd name.
-  if contains_date(name) { fail Problem.second_date }
+  if stray_dates.has_full_date(name) { fail Problem.second_date }
+  if stray_dates.continues_date(name) { fail Problem.second_day }
   (date, name)
 }
 
@@ -73,6 +67,9 @@ fn parse_line(bytes: [u8]) -> Entry? {
   match words[0] {
     "body" => {
       if rest.is_empty() { fail Problem.no_name }
+
+      // Otherwise a holiday that was run into this line would become part of the name.
+      if stray_dates.has_full_date(rest) { fail Problem.second_date }
       :body(unicode.trim(rest))
     }
     "notice" => {
@@ -81,6 +78,10 @@ fn parse_line(bytes: [u8]) -> Entry? {
     }
     "holiday" => {
       (date, name) = parse_named_date(rest)
+
+      // "2027-11-25 26" is two days. But a meeting's title may well begin with an hour or an
+      // address.
+      if stray_dates.is_day_number(name.cut(' ').0) { fail Problem.second_day }
       :detail(:holiday(date, name))
     }
     "meeting" => {

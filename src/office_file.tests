@@ -76,6 +76,66 @@ test "a body's meetings are read, with or without a title" {
   expect mistake("body A\nnotice 1\nmeeting 2027-01-05 and 2027-01-19") == (3, :second_date)
 }
 
+test "a range or a list of days isn't read as one day with an odd name" {
+  rest = each(
+    "- 28 Winter closure",
+    "-28",
+    "– 28",
+    ".. 28",
+    "& 27th",
+    "+ 27",
+    ", 27, 28",
+    "to 28: Winter",
+    "to Dec. 28",
+    "THROUGH Tues December 28",
+    "thru the 28th",
+    "until 12/28",
+    "till 28.12.2027",
+    "to 2028-1-2",
+    "and 27, 7 pm",
+  )
+  expect mistake("body A\nnotice 1\n{each("holiday", "meeting")} 2027-12-24 {rest}")
+    == (3, :second_day)
+}
+
+test "a holiday's name can't begin with a bare day" {
+  expect mistake("body A\nnotice 1\nholiday 2027-11-25 26 Thanksgiving") == (3, :second_day)
+}
+
+test "a second date is refused even if it isn't real, or is on a body line" {
+  expect mistake("body A\nnotice 1\nholiday 2027-02-26 Closed until 2027-02-30")
+    == (3, :second_date)
+  expect mistake("body A holiday 2027-01-18 King Day\nnotice 1") == (1, :second_date)
+}
+
+test "a name may have a dash or a number that isn't another day" {
+  name = each(
+    "- Christmas Eve",
+    "4th of July",
+    "July 4 (observed)",
+    "9/11 Remembrance Day",
+    "2027 Election",
+    "- March 2027 session",
+    "- 7 pm",
+    "- 7 p.m.",
+    "- 7:30 Hearing",
+    "To adopt Ordinance 12",
+  )
+  bodies = parse("body A\nnotice 1\nholiday 2027-03-01 {name}\nmeeting 2027-03-02 {name}")
+  expect bodies[0].holidays.values() == [name] and bodies[0].meetings[0].title == name
+}
+
+test "a meeting's title may begin with a number" {
+  bodies = parse("body A\nnotice 1\nmeeting 2027-03-02 10 Main Street")
+  expect bodies[0].meetings == [Meeting { date: date("2027-03-02"), title: "10 Main Street" }]
+}
+
+// README.md gives this limit.
+test "days that come later in a name are only part of the name" {
+  bodies = parse("body A\nnotice 1\nholiday 2027-12-24 Winter closure through Dec 28")
+  expect bodies[0].holidays.keys() == [date("2027-12-24")]
+}
+
 type FewDays = Int where 1 <= it <= 4
 
 test "a body is read with its own requirement and holidays, and no others" (
