@@ -113,6 +113,9 @@ fn Draft.finish(self) -> Body {
   Body { name: @name, requirement, holidays: @holidays, meetings: @meetings }
 }
 
+// A no-break space looks like any other, so the clerk couldn't tell such names apart in a list.
+fn name_key(name: Str) -> Text { unicode.name_key(unicode.words(name).join(" ")) }
+
 // Returns the bodies in the file's order, or fails with a Mistake.
 pub fn parse(contents: [u8]) -> List<Body> {
   var drafts = List<Draft>(), names = Set<Text>(), line_number = 0
@@ -122,7 +125,7 @@ pub fn parse(contents: [u8]) -> List<Body> {
       match parse_line(line) {
         none => {}
         some(:body(name)) => {
-          if not names.add(unicode.name_key(name)) { fail Problem.repeated_name }
+          if not names.add(name_key(name)) { fail Problem.repeated_name }
           drafts.push(Draft { line_number, name })
         }
         some(:detail(detail)) => {

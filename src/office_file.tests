@@ -49,6 +49,12 @@ test "a mistake in a body's name or place is reported with its line" {
   expect mistake("body A\nnotice 1\nnotice 1") == (3, :repeated_notice)
 }
 
+test "two names that differ only in their spaces are the same name" {
+  space = each("  ", "\t", "\u{a0}", " \u{2009}")
+  expect mistake("body Water Board\nnotice 1\nbody Water{space}Board\nnotice 2")
+    == (3, :repeated_name)
+}
+
 test "a requirement is a whole number, 1 or more" {
   days = each("", "0", "-1", "2.5", "48 hours", "9223372036854775808")
   expect mistake("body A\nnotice {days}") == (2, :bad_notice)
