@@ -41,9 +41,18 @@ fn search(bodies: [Body], typed: Str) -> Reply {
   Reply { lines, next: :pick(matches) }
 }
 
-fn pick(matches: [Size], number: Int) -> Reply {
-  if 1 <= number <= matches.size { return Reply { next: :meeting_date(matches[number - 1]) } }
-  Reply { lines: ["The list has no number {number}."], next: :pick(matches) }
+// This is true even of a number that's too large for an Int.
+fn is_number(typed: Str) -> Bool {
+  digits = typed.strip_prefix("-") else typed.trim_prefix("+")
+  not digits.is_empty() and digits.bytes.all(byte => byte.is_digit())
+}
+
+fn pick(matches: [Size], typed: Str) -> Reply {
+  if typed.to_int() is some(number) and 1 <= number <= matches.size {
+    return Reply { next: :meeting_date(matches[number - 1]) }
+  }
+
+  Reply { lines: ["The list has no number {typed}."], next: :pick(matches) }
 }
 
 fn give_deadline(bodies: [Body], picked: Size, typed: Str) -> Reply {
@@ -78,7 +87,7 @@ spec fn is_menu(reply: Reply, bodies: [Body]) -> Bool {
 pub fn Question.answer(self, bodies: [Body], line: Str) -> Reply? {
   // A list can only be picked from if this reply prints it, or it was already waiting for a pick.
   claim if result is some(reply) and reply.next is :pick(_) {
-    is_menu(reply, bodies) or reply.next == self and unicode.trim(line).to_int() is not none
+    is_menu(reply, bodies) or reply.next == self and is_number(unicode.trim(line))
   }
 
   // A number in the list picks the body at that place, and nothing else ever picks a body.
@@ -119,7 +128,7 @@ pub fn Question.answer(self, bodies: [Body], line: Str) -> Reply? {
   if typed.is_empty() and self is not :search { return Reply { next: :search } }
 
   match self {
-    :pick(matches) if typed.to_int() is some(number) => pick(matches, number)
+    :pick(matches) if is_number(typed) => pick(matches, typed)
     :search | :pick(_) if YearMonth.parse(typed) is some(month) => check_month(bodies, month)
     :search | :pick(_) => search(bodies, typed)
     :meeting_date(picked) => give_deadline(bodies, picked, typed)

@@ -93,7 +93,7 @@ test "a number picks from the latest list" with scenarios {
 }
 
 test "a number that isn't in the list is asked for again" with scenarios {
-  number = each(0, 3, -1, Int.min_value())
+  number = each("0", "3", "-1", "-9223372036854775808", "99999999999999999999")
   with_file(county, () => {
     expect session("board\n{number}\n1\n").ends_with(
       "The list has no number {number}.\n{pick_prompt}\nMeeting date for Water Board (YYYY-MM-DD):\n"
