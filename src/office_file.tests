@@ -1,3 +1,4 @@
+import ./drawn_offices { DrawnOffice, file_lines, meant_bodies }
 import ./helpers { date }
 
 fn mistake(contents: [u8]) -> (Int, Problem)? {
@@ -156,4 +157,82 @@ test "a body is read with its own requirement and holidays, and no others" (
   }
 
   expect parse(contents) == expected
+}
+
+test "each body is read as it was written, whatever the order and layout of its lines" (
+  office: DrawnOffice,
+  has_mark: Bool,
+  has_last_newline: Bool,
+) {
+  start = if has_mark { "\u{feff}" } else { "" }
+  end = if has_last_newline { "\n" } else { "" }
+  expect parse("{start}{file_lines(office).join("\n")}{end}") == meant_bodies(office)
+}
+
+table BadLine  | text: Str                                | problem: Problem {
+  misspelled   | "holliday 2027-12-24"                    | :unknown_word
+  capitalized  | "Holiday 2027-12-24"                     | :unknown_word
+  bare_date    | "2027-12-24"                             | :unknown_word
+  no_date      | "holiday Christmas Eve"                  | :bad_date
+  unreal_date  | "meeting 2027-11-31"                     | :bad_date
+  glued_range  | "holiday 2027-12-24-28"                  | :bad_date
+  full_range   | "holiday 2027-12-24 to 2027-12-28"       | :second_date
+  short_range  | "holiday 2027-12-24 - 28 Winter closure" | :second_day
+  hidden_line  | "# Winter\rholiday 2027-12-24"           | :control_char
+  two_notices  | "notice 3 5"                             | :bad_notice
+  unnamed_body | "body "                                  | :no_name
+}
+
+test "a bad line is reported wherever it is" (office: DrawnOffice, bad: BadLine) {
+  lines = file_lines(office)
+  for at in 0..=lines.size {
+    contents = (lines[..at] + [copy bad.text] + lines[at..]).join("\n")
+    expect mistake(contents) == (at + 1, bad.problem)
+  }
+}
+
+fn is_ignored(line: Str) -> Bool {
+  unicode.trim(line) == "" or unicode.trim(line).starts_with("#")
+}
+
+test "losing a body line or a notice line never gives one body another's days" (
+  office: DrawnOffice,
+) {
+  lines = file_lines(office)
+  for at, line in lines {
+    if ["body", "notice"].any(word => unicode.trim(line).starts_with(word)) {
+      expect mistake((lines[..at] + lines[at + 1..]).join("\n")) is not none
+    }
+  }
+}
+
+test "a holiday that's run into the line above is refused, unless that's a comment" (
+  office: DrawnOffice,
+) {
+  lines = file_lines(office)
+  for at in 1..lines.size {
+    if is_ignored(lines[at - 1]) or not unicode.trim(lines[at]).starts_with("holiday") { continue }
+    contents = lines[..at].join("\n") + " " + lines[at..].join("\n")
+    expect mistake(contents) is some((line_number, _)) and line_number == at
+  }
+}
+
+fn day_count(bodies: [Body]) -> Int { bodies.sum(body => body.holidays.size + body.meetings.size) }
+
+test "one wrong byte never makes a holiday or a meeting vanish, unless it makes a comment" {
+  wrong = u8(each(0..256))
+  top = "body A\nnotice 1\n"
+  for line in ["holiday 2027-12-24 Closed", "meeting 2027-12-24"] {
+    for at in 0..line.size {
+      for kept in [at, at + 1] {  // The byte is put in, or replaces another.
+        slipped = concat([line.bytes[..at], [wrong], line.bytes[kept..]])
+        bodies = parse(concat([top, slipped])) catch e {
+          expect e.line_number >= 3
+          continue
+        }
+
+        expect day_count(bodies) == if slipped.starts_with("#") { 0 } else { 1 }
+      }
+    }
+  }
 }
