@@ -8,6 +8,7 @@
 import time { Date }
 import unicode
 import ./bodies { Body, Meeting, Requirement }
+import ./file_meaning as meaning
 import ./stray_dates
 
 pub table Problem | message: Str {
@@ -43,10 +44,12 @@ type Draft {
 const byte_order_mark: [u8; 3] = [0xef, 0xbb, 0xbf]
 
 // Reads a date, and the name that may follow it.
-fn parse_named_date(text: Str) -> (Date, Text) {
-  (first, rest) = text.cut(' ')
+fn parse_named_date(words: [Str]) -> (Date, Text) {
+  claim if succeeds { words.size >= 1 and time.parsed_date(words[0]) == result.0 }
+
+  [first, ..] = words else fail Problem.bad_date
   date = Date.parse(first) else fail Problem.bad_date
-  name = rest else ""
+  name = words[1..].join(" ")
 
   // Otherwise "2027-12-24 to 2027-12-31" would quietly be one day with an odd name.
   if stray_dates.has_full_date(name) { fail Problem.second_date }
@@ -54,8 +57,23 @@ fn parse_named_date(text: Str) -> (Date, Text) {
   (date, name)
 }
 
+spec fn says_detail(line: [u8], detail: Detail) -> Bool {
+  days = meaning.notice_on(line)
+  holiday = meaning.date_on(line, "holiday")
+  meeting = meaning.date_on(line, "meeting")
+  match detail {
+    :notice(given) => days == Int(given) and holiday is none and meeting is none
+    :holiday(date, _) => days is none and holiday == date and meeting is none
+    :meeting(held) => days is none and holiday is none and meeting == held.date
+  }
+}
+
 // Returns none for a blank line or a comment.
 fn parse_line(bytes: [u8]) -> Entry? {
+  claim if succeeds { (result is none) == meaning.is_ignored(bytes) }
+  claim if succeeds { (result is some(:body(_))) == meaning.begins_body(bytes) }
+  claim if succeeds and result is some(:detail(detail)) { says_detail(bytes, detail) }
+
   text = unicode.trim(bytes.utf8() else fail Problem.not_utf8)
 
   // This covers comments too, or one that ended with a lone CR would hide the line after it.
@@ -63,9 +81,9 @@ fn parse_line(bytes: [u8]) -> Entry? {
   if text.is_empty() or text.starts_with("#") { return none }
 
   words = text.words().list()
-  rest = words[1..].join(" ")
   match words[0] {
     "body" => {
+      rest = words[1..].join(" ")
       if rest.is_empty() { fail Problem.no_name }
 
       // Otherwise a holiday that was run into this line would become part of the name.
@@ -73,11 +91,12 @@ fn parse_line(bytes: [u8]) -> Entry? {
       :body(unicode.trim(rest))
     }
     "notice" => {
-      days = rest.to_int() else fail Problem.bad_notice
+      [_, number] = words else fail Problem.bad_notice
+      days = number.to_int() else fail Problem.bad_notice
       :detail(:notice(Requirement.of(days) else fail Problem.bad_notice))
     }
     "holiday" => {
-      (date, name) = parse_named_date(rest)
+      (date, name) = parse_named_date(words[1..])
 
       // "2027-11-25 26" is two days. But a meeting's title may well begin with an hour or an
       // address.
@@ -85,11 +104,20 @@ fn parse_line(bytes: [u8]) -> Entry? {
       :detail(:holiday(date, name))
     }
     "meeting" => {
-      (date, title) = parse_named_date(rest)
+      (date, title) = parse_named_date(words[1..])
       :detail(:meeting(Meeting { date, title }))
     }
     else => fail Problem.unknown_word
   }
+}
+
+// True if the draft holds all that the section's lines say, and nothing else.
+spec fn Draft.is_read_from(self, section: [[u8]]) -> Bool {
+  meaning.notices_in(section) == (if @requirement is some(days) { [Int(days)] } else { [] })
+    and (every date: Date {
+      @holidays.has(date) == meaning.dates_in(section, "holiday").has(date)
+    })
+    and @meetings.map(meeting => meeting.date) == meaning.dates_in(section, "meeting")
 }
 
 fn Draft.add(edit self, detail: Detail) {
@@ -118,8 +146,28 @@ fn name_key(name: Str) -> Text { unicode.name_key(unicode.words(name).join(" "))
 
 // Returns the bodies in the file's order, or fails with a Mistake.
 pub fn parse(contents: [u8]) -> List<Body> {
+  spec lines = meaning.lines_of(contents)
+
+  // No line is passed over.
+  claim if succeeds {
+    every at in 0..lines.size { meaning.is_understood(lines, at) }
+  }
+
+  // Each body has what its own lines say, and nothing from any other body's.
+  claim if succeeds {
+    result.size == meaning.sections(lines).size
+      and every index, body in result { meaning.is_read_from(body, meaning.sections(lines)[index]) }
+  }
+
   var drafts = List<Draft>(), names = Set<Text>(), line_number = 0
   for line in (contents.strip_prefix(byte_order_mark) else contents).split('\n') {
+    invariant 0 <= line_number <= lines.size and _rest.remaining() == lines[line_number..]
+    invariant every at in 0..line_number { meaning.is_understood(lines, at) }
+    invariant drafts.size == meaning.sections(lines[..line_number]).size
+    invariant every index, draft in drafts {
+      draft.is_read_from(meaning.sections(lines[..line_number])[index])
+    }
+
     line_number += 1
     {
       match parse_line(line) {
@@ -129,8 +177,15 @@ pub fn parse(contents: [u8]) -> List<Body> {
           drafts.push(Draft { line_number, name })
         }
         some(:detail(detail)) => {
+          spec last = drafts.size - 1
           edit draft = drafts.last() else fail Problem.before_any_body
+          spec section = meaning.sections(lines[..line_number - 1])[last]
+          prove draft.is_read_from(section)
+          prove meaning.dates_in(section + [line], "meeting")
+            == meaning.dates_in(section, "meeting")
+              + if detail is :meeting(held) { [held.date] } else { [] }
           draft.add(detail)
+          prove draft.is_read_from(section + [line])
         }
       }
     } catch problem {

@@ -1,0 +1,79 @@
+// What the lines of the office's file mean, for claims alone. It shares nothing with
+// office_file.stet, which reads them, so that a slip in either one is caught by the other.
+import time { Date }
+import unicode
+import ./bodies { Body }
+
+pub spec fn lines_of(contents: [u8]) -> [[u8]] {
+  has_byte_order_mark = contents.starts_with([0xef, 0xbb, 0xbf])
+  (if has_byte_order_mark { contents[3..] } else { contents }).parts('\n')
+}
+
+pub spec fn trimmed(line: [u8]) -> [u8] {
+  opaque
+  if line.size > 1 << 48 { return line }  // No real line is that long.
+  if line.utf8() is some(text) { unicode.trim(text) } else { line }
+}
+
+pub spec fn is_ignored(line: [u8]) -> Bool { trimmed(line).size == 0 or trimmed(line)[0] == '#' }
+
+pub spec fn begins_body(line: [u8]) -> Bool {
+  words = trimmed(line).word_list()
+  not is_ignored(line) and words.size >= 1 and words[0] == "body"
+}
+
+pub spec fn notice_on(line: [u8]) -> Int? {
+  words = trimmed(line).word_list()
+  if not is_ignored(line) and words.size == 2 and words[0] == "notice" {
+    parsed_int(words[1])
+  } else {
+    none
+  }
+}
+
+pub spec fn date_on(line: [u8], keyword: [u8]) -> Date? {
+  words = trimmed(line).word_list()
+  if not is_ignored(line) and words.size >= 2 and words[0] == keyword {
+    time.parsed_date(words[1])
+  } else {
+    none
+  }
+}
+
+pub spec fn is_detail(line: [u8]) -> Bool {
+  notice_on(line) is not none
+    or date_on(line, "holiday") is not none
+    or date_on(line, "meeting") is not none
+}
+
+// For each body line, the lines below it as far as the next one, without blanks and comments.
+pub spec fn sections(lines: [[u8]]) -> [[[u8]]] {
+  last = lines.last() else return []
+  above = sections(lines[..lines.size - 1])
+  if begins_body(last) { return above + [[]] }
+  if is_ignored(last) or above.size == 0 { return above }
+  above.with_item_at(above.size - 1, above[above.size - 1] + [last])
+}
+
+// True if the line is a blank, a comment, a body line, or a detail that's below a body line.
+pub spec fn is_understood(lines: [[u8]], at: Int) -> Bool {
+  0 <= at < lines.size
+    and (is_ignored(lines[at])
+      or begins_body(lines[at])
+      or is_detail(lines[at]) and sections(lines[..at]).size > 0)
+}
+
+pub spec fn notices_in(section: [[u8]]) -> [Int] { section.filter_map(line => notice_on(line)) }
+
+pub spec fn dates_in(section: [[u8]], keyword: [u8]) -> [Date] {
+  section.filter_map(line => date_on(line, keyword))
+}
+
+// True if the body has the section's one requirement, its holidays and its meetings, and no others.
+pub spec fn is_read_from(body: Body, section: [[u8]]) -> Bool {
+  notices_in(section) == [Int(body.requirement)]
+    and (every date: Date {
+      body.holidays.has(date) == dates_in(section, "holiday").has(date)
+    })
+    and body.meetings.map(meeting => meeting.date) == dates_in(section, "meeting")
+}
