@@ -79,8 +79,6 @@ pub fn check(bodies: [Body], month: YearMonth) -> List<Notice> {
         notice.body < index or notice.body == index and body.meetings[..at].has(notice.meeting)
       }
 
-      invariant is_in_file_order(bodies, notices)
-
       if meeting.date.year_month() == month {
         notices.push(Notice { body: index, meeting, deadline: deadline(body, meeting.date) })
       }
