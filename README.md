@@ -54,26 +54,62 @@ one that's written as a range or a list, the program refuses:
 - a holiday's name whose first word is a number of one or two digits, as in `holiday 2027-11-25 26`
 
 It can't catch every wording. `holiday 2027-12-24 Winter closure through Dec 28` is **one** day with
-that name. Nor can it tell that a real date is the wrong one, or that a line was left out.
+that name. Nor can it tell that a real date is the wrong one, or that a line was left out or has become
+part of a comment.
 
 **Only declared holidays count.** List them for each year, and list the observed day of one that falls
 on a weekend. A deadline comes with a warning if its count passes through a year that has none.
 
 ## What's proved
 
-For any requirement, holidays and meeting date:
+**The count,** for any requirement, holidays and meeting date:
 - The deadline is a weekday before the meeting, and isn't one of the body's holidays.
 - The business days from the deadline up to the meeting equal the requirement, counting the deadline
   and not the meeting day.
 - Posting on or before the deadline meets the requirement, and posting on any later day doesn't. The
   count always ends, and finds a deadline if any day since the year 0 would do.
 - The skipped days are exactly the meeting day, and the weekend days and holidays between it and the
-  deadline. Each appears once, with a true reason.
+  deadline. Each appears once, with the first of these reasons that's true: the meeting day, a holiday,
+  the weekend.
 - Declaring more holidays, or requiring more days, never makes a deadline later.
-- A month's check has every meeting of that month, and no other. Each deadline is worked out from the
-  meeting's own body alone, so no other body's holidays affect it.
+
+**A month's check:**
+- It has every meeting of that month, and no other. Each deadline is worked out from the meeting's own
+  body alone, so no other body's holidays affect it.
+- The earliest deadline comes first, after any meeting that has none. Ties keep the file's order.
+
+**The file,** whenever it's accepted:
+- No line was passed over. Each is blank, a comment, a `body` line, or a `notice`, `holiday` or `meeting`
+  line that's below one.
+- Each body has exactly the requirement, the holiday dates and the meeting dates that its own lines
+  give. A line's date is the one that follows its first word.
+
+**The conversation:**
+- It only begins once a file has been accepted, and it uses that file's bodies.
+- A number picks the body whose name was printed beside it, and nothing else picks a body. The date is
+  asked for under that name, and is counted for that body.
+- The answer to a date or a month gives the body, dates, weekdays and reasons that were worked out, with
+  none added or left out.
+- An answer warns of exactly those years in which the body has no holiday, from the deadline up to the
+  day before the meeting.
+- A conversation that ends normally has printed each question and reply, whole and in order, and
+  nothing else.
+
+The proofs rely on Stet's own library for the calendar, for reading and writing dates and numbers, and
+for trimming and splitting text. Only the count is proved never to panic and always to end. The other
+proofs are about the calls that return.
 
 ## What's only tested
 
-Reading the file, including which body a holiday belongs to; finding and picking a body; reading what's
-typed; the order of a month's list; the warning about a year without holidays; and printing the answers.
+- That a good file is accepted, and that a refusal gives the right line, message and exit code. A
+  program that refused every file would meet the proofs about the file.
+- Reading the names of bodies, holidays and meetings, and refusing a repeated name, a control character
+  or a name that holds another day.
+- Which bodies a search lists, and in what order.
+- Reading the command line and the typed lines, `quit`, going back, asking again after a bad number or
+  date, and which question follows an answer.
+
+Besides fixed examples, the tests draw offices, write them as files with comments, mixed lines and odd
+spacing, and read them back, both whole and with mistakes put in. They also compare all that a drawn
+session prints with a separate model. test/large.sh runs the built program on 5,000 bodies, and on a
+count over the whole calendar.
