@@ -109,6 +109,11 @@ test "a holiday's name can't begin with a bare day" {
   expect mistake("body A\nnotice 1\nholiday 2027-11-25 26 Thanksgiving") == (3, :second_day)
 }
 
+test "a second day is refused whatever comes right after it" {
+  rest = each("26, 29", "26-29", "26: Thanksgiving", "& 26 A day off", "to Nov29", "to 29Nov")
+  expect mistake("body A\nnotice 1\nholiday 2027-11-25 {rest}") == (3, :second_day)
+}
+
 test "a second date is refused even if it isn't real, or is on a body line" {
   expect mistake("body A\nnotice 1\nholiday 2027-02-26 Closed until 2027-02-30")
     == (3, :second_date)
