@@ -114,6 +114,38 @@ test "a second day is refused whatever comes right after it" {
   expect mistake("body A\nnotice 1\nholiday 2027-11-25 {rest}") == (3, :second_day)
 }
 
+type DayOfMonth = Int where 1 <= it <= 31
+
+// Each of these can follow a day, and leave it a day.
+const endings: [Str; 12] = [
+  "", " Closed", " A day off", " P&Z closed", " Amnesty", ", 30", ",30", "-30", "&30", ".",
+  ": Closed", ":Closed",
+]
+
+test "any joining word or mark, and then any day, is refused" (day: DayOfMonth) {
+  for joiner in ["-", "- ", "& ", ", ", "-> ", "→ ", "(- ", "and ", "to ", "til ", "(Through "] {
+    for spelled in ["{day}", "{day}th", "the {day}th", "Tue Dec. {day}", "Dec{day}", "{day}DEC"] {
+      for ending in endings {
+        for keyword in ["holiday", "meeting"] {
+          line = "{keyword} 2027-12-01 {joiner}{spelled}{ending}"
+          expect mistake("body A\nnotice 1\n{line}") == (3, :second_day)
+        }
+      }
+    }
+  }
+}
+
+test "a holiday's name that begins with any bare day is refused" {
+  line = "holiday 2027-12-01 {each(1..=31)}{each(endings)}"
+  expect mistake("body A\nnotice 1\n{line}") == (3, :second_day)
+}
+
+test "a time of day isn't taken for a day" {
+  time = "{each(1..=12)}{each("pm", " pm", " AM", " p.m.", " A. M.", ":30", ":30 pm")}"
+  title = "{each("", "- ", "until ")}{time} Hearing"
+  expect parse("body A\nnotice 1\nmeeting 2027-12-01 {title}")[0].meetings[0].title == title
+}
+
 test "a second date is refused even if it isn't real, or is on a body line" {
   expect mistake("body A\nnotice 1\nholiday 2027-02-26 Closed until 2027-02-30")
     == (3, :second_date)
@@ -127,6 +159,9 @@ test "a name may have a dash or a number that isn't another day" {
     "July 4 (observed)",
     "9/11 Remembrance Day",
     "2027 Election",
+    "4-H Fair",
+    "1:00 closing",
+    "- 4H Fair",
     "- March 2027 session",
     "- 7 pm",
     "- 7 p.m.",
