@@ -50,8 +50,9 @@ gives no deadlines, and exits with 2.
 one that's written as a range or a list, the program refuses:
 - any name that contains something of the form YYYY-MM-DD
 - a holiday's or meeting's name that begins with a dash, `&`, `and`, `to`, `through` or the like, and
-  then a day, as in `holiday 2027-12-24 - 28 Winter closure` or `… to Dec 28`
-- a holiday's name whose first word is a number of one or two digits, as in `holiday 2027-11-25 26`
+  then a day of the month, as in `holiday 2027-12-24 - 28 Winter closure` or `… to Dec 28`
+- a holiday's name that begins with a number of one or two digits, as in `holiday 2027-11-25 26, 29`,
+  unless it's written like `4th of July`, `4-H Fair`, `9/11` or `1:00`
 
 It can't catch every wording. `holiday 2027-12-24 Winter closure through Dec 28` is **one** day with
 that name. Nor can it tell that a real date is the wrong one, or that a line was left out or has become

@@ -100,7 +100,7 @@ fn parse_line(bytes: [u8]) -> Entry? {
 
       // "2027-11-25 26" is two days. But a meeting's title may well begin with an hour or an
       // address.
-      if stray_dates.is_day_number(name.cut(' ').0) { fail Problem.second_day }
+      if stray_dates.begins_with_bare_day(name) { fail Problem.second_day }
       :detail(:holiday(date, name))
     }
     "meeting" => {
