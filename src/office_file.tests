@@ -56,6 +56,15 @@ test "two names that differ only in their spaces are the same name" {
     == (3, :repeated_name)
 }
 
+test "two names that look the same in a list are the same name" {
+  twin = each("Mayor's Board\u{200b}", "May\u{ad}or's Board", "Mayor’s Board")
+  expect mistake("body Mayor's Board\nnotice 1\nbody {twin}\nnotice 2") == (3, :repeated_name)
+}
+
+test "a name that can't be seen is no name" {
+  expect mistake("body \u{200b}\nnotice 1") == (1, :no_name)
+}
+
 test "a requirement is a whole number, 1 or more" {
   days = each("", "0", "-1", "2.5", "48 hours", "9223372036854775808")
   expect mistake("body A\nnotice {days}") == (2, :bad_notice)
@@ -144,6 +153,13 @@ test "a time of day isn't taken for a day" {
   time = "{each(1..=12)}{each("pm", " pm", " AM", " p.m.", " A. M.", ":30", ":30 pm")}"
   title = "{each("", "- ", "until ")}{time} Hearing"
   expect parse("body A\nnotice 1\nmeeting 2027-12-01 {title}")[0].meetings[0].title == title
+}
+
+test "a second day is refused if it was pasted with special spaces or dashes" {
+  rest = each("\u{2012} 28", "\u{a0}- 28", "\u{a0}28", "\u{200b}28")
+  expect mistake("body A\nnotice 1\nholiday 2027-12-24 {rest}") == (3, :second_day)
+  expect mistake("body A\nnotice 1\nholiday 2027-12-24 2027\u{2011}12\u{2011}28")
+    == (3, :second_date)
 }
 
 test "a second date is refused even if it isn't real, or is on a body line" {
