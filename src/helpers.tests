@@ -1,3 +1,25 @@
 import time { Date }
 
 pub fn date(text: Str) -> Date { Date.parse(text) else panic("a test has an invalid date") }
+
+// What's typed, and the characters that pasted text may have in its place.
+const look_alikes: [(Str, Str); 5] = [
+  (" ", "\u{a0}\u{2009}\u{202f}\u{3000}"),
+  ("-", "\u{2010}\u{2011}\u{2012}\u{2013}\u{2014}\u{2015}\u{2212}\u{ff0d}"),
+  ("'", "\u{2018}\u{2019}\u{2bb}\u{2bc}"),
+  ("\"", "\u{201c}\u{201d}"),
+  ("", "\u{ad}\u{200b}\u{200d}\u{2060}\u{feff}"),
+]
+
+// Returns each way to put one look-alike into an ASCII text.
+pub fn pasted_forms(typed: Str) -> List<Text> {
+  var forms = List<Text>()
+  for at in 0..=typed.size {
+    for (plain, others) in look_alikes {
+      rest = typed[at..].strip_prefix(plain) else continue
+      for other in others.chars { forms.push("{typed[..at]}{other}{rest}") }
+    }
+  }
+
+  forms
+}

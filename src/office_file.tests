@@ -1,5 +1,5 @@
 import ./drawn_offices { DrawnOffice, file_lines, meant_bodies }
-import ./helpers { date }
+import ./helpers { date, pasted_forms }
 
 fn mistake(contents: [u8]) -> (Int, Problem)? {
   _ = parse(contents) catch e { return (e.line_number, e.problem) }
@@ -186,6 +186,23 @@ test "a name may have a dash or a number that isn't another day" {
   )
   bodies = parse("body A\nnotice 1\nholiday 2027-03-01 {name}\nmeeting 2027-03-02 {name}")
   expect bodies[0].holidays.values() == [name] and bodies[0].meetings[0].title == name
+}
+
+test "a pasted name is accepted or refused just as the typed one that it looks like" {
+  top = "body Mayor's \"Youth\" Sub-Board\nnotice 1\n"
+  start = each("body ", "holiday 2027-12-24 ", "meeting 2027-12-24 ")
+  name = each(
+    "",
+    "Mayor's \"Youth\" Sub-Board",
+    "Closed to 2027-12-28",
+    " - 28 Winter closure",
+    "through Dec 28",
+    " 28 Winter closure",
+    "- 7 pm",
+    "4-H Fair",
+  )
+  expected = mistake("{top}{start}{name}")
+  for pasted in pasted_forms(name) { expect mistake("{top}{start}{pasted}") == expected }
 }
 
 test "a meeting's title may begin with a number" {
