@@ -9,6 +9,7 @@ import time { Date }
 import unicode
 import ./bodies { Body, Meeting, Requirement }
 import ./file_meaning as meaning
+import ./look_alikes
 import ./stray_dates
 
 pub table Problem | message: Str {
@@ -52,8 +53,9 @@ fn parse_named_date(words: [Str]) -> (Date, Text) {
   name = words[1..].join(" ")
 
   // Otherwise "2027-12-24 to 2027-12-31" would quietly be one day with an odd name.
-  if stray_dates.has_full_date(name) { fail Problem.second_date }
-  if stray_dates.continues_date(name) { fail Problem.second_day }
+  typed = look_alikes.as_typed(name)
+  if stray_dates.has_full_date(typed) { fail Problem.second_date }
+  if stray_dates.continues_date(typed) { fail Problem.second_day }
   (date, name)
 }
 
@@ -84,10 +86,11 @@ fn parse_line(bytes: [u8]) -> Entry? {
   match words[0] {
     "body" => {
       rest = words[1..].join(" ")
-      if rest.is_empty() { fail Problem.no_name }
+      typed = look_alikes.as_typed(rest)
+      if typed.is_empty() { fail Problem.no_name }
 
       // Otherwise a holiday that was run into this line would become part of the name.
-      if stray_dates.has_full_date(rest) { fail Problem.second_date }
+      if stray_dates.has_full_date(typed) { fail Problem.second_date }
       :body(unicode.trim(rest))
     }
     "notice" => {
@@ -100,7 +103,7 @@ fn parse_line(bytes: [u8]) -> Entry? {
 
       // "2027-11-25 26" is two days. But a meeting's title may well begin with an hour or an
       // address.
-      if stray_dates.begins_with_bare_day(name) { fail Problem.second_day }
+      if stray_dates.begins_with_bare_day(look_alikes.as_typed(name)) { fail Problem.second_day }
       :detail(:holiday(date, name))
     }
     "meeting" => {
@@ -141,9 +144,6 @@ fn Draft.finish(self) -> Body {
   Body { name: @name, requirement, holidays: @holidays, meetings: @meetings }
 }
 
-// A no-break space looks like any other, so the clerk couldn't tell such names apart in a list.
-fn name_key(name: Str) -> Text { unicode.name_key(unicode.words(name).join(" ")) }
-
 // Returns the bodies in the file's order, or fails with a Mistake.
 pub fn parse(contents: [u8]) -> List<Body> {
   spec lines = meaning.lines_of(contents)
@@ -173,7 +173,7 @@ pub fn parse(contents: [u8]) -> List<Body> {
       match parse_line(line) {
         none => {}
         some(:body(name)) => {
-          if not names.add(name_key(name)) { fail Problem.repeated_name }
+          if not names.add(look_alikes.name_key(name)) { fail Problem.repeated_name }
           drafts.push(Draft { line_number, name })
         }
         some(:detail(detail)) => {

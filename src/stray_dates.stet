@@ -1,10 +1,11 @@
 // Finds days that were written inside a name, where they would never be counted. A name is free
-// text, so this can only know the usual ways of writing them.
+// text, so this can only know the usual ways of writing them. Each name has to have been through
+// `look_alikes.as_typed`.
 import time
 import unicode
 
 const date_form = "YYYY-MM-DD"
-const joining_marks = "-‐‑–—−~&+,;/.…→"
+const joining_marks = "-~&+,;/.…→"
 const joining_words: [Str; 7] = ["and", "to", "through", "thru", "until", "till", "til"]
 
 const weekday_names: [Str; 7] = [
