@@ -86,6 +86,16 @@ test "a search ignores case, accents and the order of words" with scenarios {
   })
 }
 
+test "a body is found though its name, or the search, was pasted" with scenarios {
+  names = ["Mayor’s Council", "Mayor's Youth Council", "Planning–Zoning Board", "Straße Board"]
+  with_file(names.map(name => "body {name}\nnotice 1\n").join(""), () => {
+    expect menu("mayor's council") == ["1. Mayor’s Council", "2. Mayor's Youth Council"]
+    expect menu("planning-zoning") == ["1. Planning–Zoning Board"]
+    expect menu("youth\u{a0}council") == ["1. Mayor's Youth Council"]
+    expect menu("STRASSE") == ["1. Straße Board"]
+  })
+}
+
 test "a number picks from the latest list" with scenarios {
   with_file(county, () => {
     expect session("city\nboard\n1\n").ends_with("for Water Board (YYYY-MM-DD):\n")
