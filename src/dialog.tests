@@ -1,0 +1,27 @@
+import ./helpers { pasted_forms }
+
+// Returns the positions of the names that a search lists, best first.
+fn found(names: [Str], typed: Str) -> List<Size> {
+  bodies = names.map(name => Body { name, requirement: 1 })
+  reply = Question.search.answer(bodies, typed) else panic("it isn't quit")
+  if reply.next is :pick(matches) { matches } else { [] }
+}
+
+const punctuated = "Mayor's \"Youth\" Sub-Board"
+const other = "Mayor's Board"
+
+test "any part of a name finds it, and pasting either one changes nothing" {
+  start = each(0..punctuated.size)
+  part = punctuated[start..].first_bytes(each(3, 8, 30))
+  expected = found([other, punctuated], part)
+  expect expected.has(1)
+  for name in pasted_forms(punctuated) { expect found([other, name], part) == expected }
+  for typed in pasted_forms(part) { expect found([other, punctuated], typed) == expected }
+}
+
+test "any name is found by typing it, in either case" (letters: Text) {
+  name = "Board {letters}"
+  for typed in [name, unicode.upper(name), unicode.lower(name)] {
+    expect found([name], typed) == [0]
+  }
+}
