@@ -38,8 +38,9 @@
 - Dates run from 0000-01-01 to 9999-12-31. A count that would pass the first of those gives "No deadline".
 - Two holidays of one body on one date are one skipped day with both names. A repeated meeting line is
   listed twice.
-- A name is printed as it's written, but judged as it would be typed: any dash is a hyphen, curly quotes
-  are straight, any run of spaces is one space, and invisible characters are left out.
+- A name is printed as it's written, but checked and searched as it would be typed: any dash is a hyphen,
+  curly quotes are straight, any run of spaces is one space, and invisible characters are left out. The
+  search itself is read in the same way.
 - A file is refused if it has no bodies, two bodies whose names would be typed the same apart from case,
   a control character other than a tab or the white space at a line's ends, or a name that holds another
   day (README.md says which forms).

@@ -5,6 +5,7 @@ import unicode
 import extra/fuzzy
 import ./bodies { Body, Meeting }
 import ./deadlines
+import ./look_alikes
 import ./report
 import ./schedule
 import ./wording
@@ -29,9 +30,10 @@ pub fn Question.prompt(self, bodies: [Body]) -> Text {
 fn search(bodies: [Body], typed: Str) -> Reply {
   claim result.next is :search or is_menu(result, bodies)
 
-  // A capital letter would make the query match case.
-  query = fuzzy.query(unicode.lower_simple(typed))
-  matches = query.best_match_indexes(bodies.map(body => body.name), bodies.size)
+  // A key is in lower case. A capital letter would make the query match case.
+  query = fuzzy.query(look_alikes.name_key(typed))
+  keys = bodies.map(body => look_alikes.name_key(body.name))
+  matches = query.best_match_indexes(keys, bodies.size)
   if matches.is_empty() {
     return Reply { lines: ["No body matches that."], next: :search }
   }

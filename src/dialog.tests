@@ -25,3 +25,7 @@ test "any name is found by typing it, in either case" (letters: Text) {
     expect found([name], typed) == [0]
   }
 }
+
+test "a letter whose capital has an apostrophe is found by that capital" {
+  expect found(["ŉ Raad"], unicode.upper("ŉ Raad")) == [0]
+}

@@ -20,4 +20,4 @@ pub fn as_typed(text: Str) -> Text {
 }
 
 // Two names have the same key if they'd be typed the same, apart from case.
-pub fn name_key(name: Str) -> Text { unicode.name_key(as_typed(name)) }
+pub fn name_key(name: Str) -> Text { as_typed(unicode.name_key(name)) }
