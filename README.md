@@ -88,7 +88,8 @@ on a weekend. A deadline comes with a warning if its count passes through a year
 **The conversation:**
 - It only begins once a file has been accepted, and it uses that file's bodies.
 - A number picks the body whose name was printed beside it, and nothing else picks a body. The date is
-  asked for under that name, and is counted for that body.
+  asked for under that name, and is counted for that body. Anything that isn't a real date gets no
+  deadline.
 - The answer to a date or a month gives the body, dates, weekdays and reasons that were worked out, with
   none added or left out.
 - An answer warns of exactly those years in which the body has no holiday, from the deadline up to the

@@ -118,6 +118,14 @@ pub fn Question.answer(self, bodies: [Body], line: Str) -> Reply? {
         ) + [""]
   }
 
+  // Anything else that's typed for a date gets no deadline, only a complaint or a way back.
+  claim if self is :meeting_date(_)
+      and Date.parse(unicode.trim(line)) is none
+      and result is some(reply) {
+    reply.lines.is_empty()
+      or reply.next == self and reply.lines.map(each => each.bytes) == [wording.not_a_date()]
+  }
+
   // A month gets the check of that month, unless a date is being asked for.
   claim if self is not :meeting_date(_) and YearMonth.parse(unicode.trim(line)) is some(month) {
     result is some(reply)

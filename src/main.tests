@@ -113,7 +113,7 @@ test "a number that isn't in the list is asked for again" with scenarios {
 }
 
 test "a bad date is asked for again" with scenarios {
-  typed = each("2027-02-29", "1/19/2027", "2027-01", "soon")
+  typed = each("2027-02-29", "1/19/2027", "2027-01", "2027-01-199", "soon")
   with_file(county, () => {
     output = session("ecole\n1\n{typed}\n 2027-01-06 \r\n")
     expect output.count("That isn't a real date") == 1

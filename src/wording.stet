@@ -78,6 +78,10 @@ pub spec fn month_answer(bodies: [Body], month: YearMonth, notices: [Notice]) ->
     + notices.flat_map(notice => notice_answer(bodies, notice))
 }
 
+pub spec fn not_a_date() -> [u8] {
+  "That isn't a real date like 2027-01-19. An empty line goes back."
+}
+
 // A date is asked for under the name of the body that will be counted.
 pub spec fn prompt(bodies: [Body], question: Question) -> [u8] {
   match question {
