@@ -82,8 +82,8 @@ on a weekend. A deadline comes with a warning if its count passes through a year
 **The file,** whenever it's accepted:
 - No line was passed over. Each is blank, a comment, a `body` line, or a `notice`, `holiday` or `meeting`
   line that's below one.
-- Each body has exactly the requirement, the holiday dates and the meeting dates that its own lines
-  give. A line's date is the one that follows its first word.
+- Each body has exactly the name, the requirement, the holiday dates and the meeting dates that its own
+  lines give. A line's date is the one that follows its first word.
 
 **The conversation:**
 - It only begins once a file has been accepted, and it uses that file's bodies.
@@ -105,8 +105,8 @@ proofs are about the calls that return.
 
 - That a good file is accepted, and that a refusal gives the right line, message and exit code. A
   program that refused every file would meet the proofs about the file.
-- Reading the names of bodies, holidays and meetings, and refusing a repeated name, a control character
-  or a name that holds another day.
+- Reading the names of holidays and meetings, and refusing a repeated name, a control character or a
+  name that holds another day.
 - Which bodies a search lists, and in what order.
 - Reading the command line and the typed lines, `quit`, going back, asking again after a bad number or
   date, and which question follows an answer.

@@ -22,6 +22,14 @@ pub spec fn begins_body(line: [u8]) -> Bool {
   not is_ignored(line) and words.size >= 1 and words[0] == "body"
 }
 
+// True if the name is the line's words after the first, apart from white space at its ends.
+pub spec fn gives_name(line: [u8], name: [u8]) -> Bool {
+  words = trimmed(line).word_list()
+  words.size >= 1 and name == trimmed(words[1..].join(" "))
+}
+
+pub spec fn body_lines(lines: [[u8]]) -> [[u8]] { lines.filter(line => begins_body(line)) }
+
 pub spec fn notice_on(line: [u8]) -> Int? {
   words = trimmed(line).word_list()
   if not is_ignored(line) and words.size == 2 and words[0] == "notice" {

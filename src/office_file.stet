@@ -74,6 +74,7 @@ spec fn says_detail(line: [u8], detail: Detail) -> Bool {
 fn parse_line(bytes: [u8]) -> Entry? {
   claim if succeeds { (result is none) == meaning.is_ignored(bytes) }
   claim if succeeds { (result is some(:body(_))) == meaning.begins_body(bytes) }
+  claim if succeeds and result is some(:body(name)) { meaning.gives_name(bytes, name) }
   claim if succeeds and result is some(:detail(detail)) { says_detail(bytes, detail) }
 
   text = unicode.trim(bytes.utf8() else fail Problem.not_utf8)
@@ -159,6 +160,13 @@ pub fn parse(contents: [u8]) -> List<Body> {
       and every index, body in result { meaning.is_read_from(body, meaning.sections(lines)[index]) }
   }
 
+  // Each has the name on its own body line, so the clerk can't get another's days under that name.
+  claim if succeeds {
+    result.size == meaning.body_lines(lines).size and every index, body in result {
+      meaning.gives_name(meaning.body_lines(lines)[index], body.name)
+    }
+  }
+
   var drafts = List<Draft>(), names = Set<Text>(), line_number = 0
   for line in (contents.strip_prefix(byte_order_mark) else contents).split('\n') {
     invariant 0 <= line_number <= lines.size and _rest.remaining() == lines[line_number..]
@@ -166,6 +174,11 @@ pub fn parse(contents: [u8]) -> List<Body> {
     invariant drafts.size == meaning.sections(lines[..line_number]).size
     invariant every index, draft in drafts {
       draft.is_read_from(meaning.sections(lines[..line_number])[index])
+    }
+
+    invariant drafts.size == meaning.body_lines(lines[..line_number]).size
+    invariant every index, draft in drafts {
+      meaning.gives_name(meaning.body_lines(lines[..line_number])[index], draft.name)
     }
 
     line_number += 1
