@@ -74,6 +74,18 @@ test "a body skips its own holiday, and not the one that was just skipped for an
   })
 }
 
+const example_county: [u8] = embed "../examples/county.txt"
+
+test "the example county gives the deadlines that README.md leads a newcomer to" with scenarios {
+  with_file(example_county.utf8() else panic("the example is text"), () => {
+    expect session("cncl\n1\n2027-01-19\n").contains("Post by Wed 2027-01-13 (3 business days")
+    expect session("2027-02\n").lines().filter(line => line.contains("Post by")) == [
+      "  Post by Mon 2027-02-08 (5 business days ahead)",
+      "  Post by Wed 2027-02-10 (3 business days ahead)",
+    ]
+  })
+}
+
 test "a search ignores case, accents and the order of words" with scenarios {
   with_file(county, () => {
     expect menu("board") == ["1. Water Board", "2. École Board of Trustees"]
