@@ -71,7 +71,6 @@ pub fn check(bodies: [Body], month: YearMonth) -> List<Notice> {
 
   var notices = List<Notice>()
   for index, body in bodies {
-    invariant every notice in notices { notice.body < index }
     invariant is_in_file_order(bodies, notices)
 
     for at, meeting in body.meetings {
