@@ -10,8 +10,17 @@
   with today's date.
 - **Should a holiday's name be allowed to have numbers at all?** A name is free text, so
   "Winter closure through Dec 28" can't be told from "July 4 (observed)", and both are read as one
-  day. Refusing every digit would catch the first, and would also refuse "4th of July". For now, only
-  the forms that README.md lists are refused.
+  day, with no warning. If the 27th and 28th are lost that way, 3 days' notice for 2027-12-29 is given
+  as the 23rd, and should be the 21st. Refusing every digit would catch it, and would also refuse
+  "4th of July". For now, only the forms that README.md lists are refused.
+- **Should a meeting's title be allowed to begin with a number?** It is, for "10 Main Street". So
+  `meeting 2028-03-07 14, 21, 28` is one meeting, and the month's check leaves out the other three.
+  The alternative is to refuse it, as for a holiday.
+- **Should a title be allowed to have a date?** It isn't, so "Approve minutes of 2027-01-05" and
+  "Case 2027-01-001" have to be reworded. Allowing them would let two lines that were run together load.
+- **Should the office say which years' holidays are complete?** One holiday in a year ends the warning
+  for that year. So a list that stops at next New Year's Day, or a file that's cut short, gives late
+  deadlines for the rest of that year with no warning. A line for each finished year would catch that.
 
 ## Rules that must always hold
 1. The deadline is a business day for that body: never a weekend, and never one of its holidays.

@@ -34,7 +34,8 @@ the input.
 
 ## The file of bodies
 
-It's UTF-8 text, which the program only reads. The lines below a `body` line belong to that body alone.
+It's UTF-8 text, which the program only reads, once, as it starts. So start it again after an edit.
+The lines below a `body` line belong to that body alone.
 
     # A comment has a line to itself.
     body City Council
@@ -55,11 +56,13 @@ one that's written as a range or a list, the program refuses:
   unless it's written like `4th of July`, `4-H Fair`, `9/11` or `1:00`
 
 It can't catch every wording. `holiday 2027-12-24 Winter closure through Dec 28` is **one** day with
-that name. Nor can it tell that a real date is the wrong one, or that a line was left out or has become
-part of a comment.
+that name, and `meeting 2028-03-07 14, 21, 28` is **one** meeting. Nor can it tell that a real date is
+the wrong one, or that a line was left out or has become part of a comment. To take a body out, comment
+out all of its lines, or those that are left will belong to the body above.
 
 **Only declared holidays count.** List them for each year, and list the observed day of one that falls
-on a weekend. A deadline comes with a warning if its count passes through a year that has none.
+on a weekend. A deadline comes with a warning if its count passes through a year that has none. A year
+whose list is only partly entered gets no warning.
 
 ## What's proved
 
