@@ -216,6 +216,26 @@ test "a file with a mistake gives no deadlines at all" with scenarios {
   })
 }
 
+const unquoted_digit = "the name has a digit and isn't in double quotes: "
+  + "give each day its own line, or put the name in quotes"
+
+test "a file with days in a name gives no deadlines at all" with scenarios {
+  details = each(
+    "holiday 2027-12-24 Winter closure through Dec 28\nmeeting 2027-12-29",
+    "meeting 2028-03-07 14, 21, 28",
+    "holiday 2027-07-05 \"4th of July\" holiday 2027-09-06 \"Labor Day\"",
+  )
+  with_file("body City Council\nnotice 3\n{details}\n", () => {
+    expect run_command("county", input: "2027-12\n") == refusal("line 3: {unquoted_digit}")
+  })
+}
+
+test "a title in quotes may have a date" with scenarios {
+  with_file("body A\nnotice 1\nmeeting 2027-01-19 \"Approve minutes of 2027-01-05\"", () => {
+    expect session("2027-01\n").contains("A meets Tue 2027-01-19: Approve minutes of 2027-01-05\n")
+  })
+}
+
 test "an empty or missing file is refused" with scenarios {
   with_file("# To do\n", () => {
     expect run_command("county") == refusal("the file has no bodies")
