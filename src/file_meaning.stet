@@ -54,6 +54,28 @@ pub spec fn is_detail(line: [u8]) -> Bool {
     or date_on(line, "meeting") is not none
 }
 
+// The characters that leave a mark on the screen.
+pub spec fn visible(chars: [Char]) -> [Char] {
+  chars.filter(c => not c.is_space() and not unicode.is_default_ignorable(c))
+}
+
+pub spec fn is_quote(c: Char) -> Bool { c == '"' or c == '\u{201c}' or c == '\u{201d}' }
+
+// True if the name is seen to begin and end with a double quote, and has no other between them.
+pub spec fn is_in_quotes(name: [u8]) -> Bool {
+  if name.size > 1 << 48 { return false }  // No real name is that long.
+  text = name.utf8() else return false
+  seen = visible(text.chars.remaining())
+  seen.count(c => is_quote(c)) == 2 and is_quote(seen[0]) and is_quote(seen[seen.size - 1])
+}
+
+// True for a holiday or a meeting whose name has a digit, and isn't in quotes.
+pub spec fn may_hide_a_day(line: [u8]) -> Bool {
+  if date_on(line, "holiday") is none and date_on(line, "meeting") is none { return false }
+  name = trimmed(line).word_list()[2..].join(" ")
+  name.any(byte => '0' <= byte <= '9') and not is_in_quotes(name)
+}
+
 // For each body line, the lines below it as far as the next one, without blanks and comments.
 pub spec fn sections(lines: [[u8]]) -> [[[u8]]] {
   last = lines.last() else return []

@@ -76,6 +76,7 @@ fn parse_line(bytes: [u8]) -> Entry? {
   claim if succeeds { (result is some(:body(_))) == meaning.begins_body(bytes) }
   claim if succeeds and result is some(:body(name)) { meaning.gives_name(bytes, name) }
   claim if succeeds and result is some(:detail(detail)) { says_detail(bytes, detail) }
+  claim if succeeds { not meaning.may_hide_a_day(bytes) }
 
   text = unicode.trim(bytes.utf8() else fail Problem.not_utf8)
 
@@ -154,6 +155,11 @@ pub fn parse(contents: [u8]) -> List<Body> {
     every at in 0..lines.size { meaning.is_understood(lines, at) }
   }
 
+  // No day in digits is taken for part of a name, unless the office has put that name in quotes.
+  claim if succeeds {
+    every at in 0..lines.size { not meaning.may_hide_a_day(lines[at]) }
+  }
+
   // Each body has what its own lines say, and nothing from any other body's.
   claim if succeeds {
     result.size == meaning.sections(lines).size
@@ -171,6 +177,7 @@ pub fn parse(contents: [u8]) -> List<Body> {
   for line in (contents.strip_prefix(byte_order_mark) else contents).split('\n') {
     invariant 0 <= line_number <= lines.size and _rest.remaining() == lines[line_number..]
     invariant every at in 0..line_number { meaning.is_understood(lines, at) }
+    invariant every at in 0..line_number { not meaning.may_hide_a_day(lines[at]) }
     invariant drafts.size == meaning.sections(lines[..line_number]).size
     invariant every index, draft in drafts {
       draft.is_read_from(meaning.sections(lines[..line_number])[index])

@@ -216,6 +216,41 @@ test "days that come later in a name are only part of the name" {
   expect bodies[0].holidays.keys() == [date("2027-12-24")]
 }
 
+// Returns the name that's read from a holiday's or a meeting's line, or none if it's refused.
+fn name_read(keyword: Str, written: Str) -> Text? {
+  bodies = parse("body A\nnotice 1\n{keyword} 2027-12-24 {written}") catch e {
+    expect e.line_number == 3
+    return none
+  }
+
+  names = bodies[0].holidays.values() + bodies[0].meetings.map(meeting => copy meeting.title)
+  [name] = names else panic("a line gives one day")
+  name
+}
+
+// What README.md says is read, for a name with no run of spaces and no white space at its end.
+fn name_meant(written: Str) -> Text? {
+  typed = look_alikes.as_typed(written)
+  if not (typed.starts_with("\"") and typed.ends_with("\"") and typed.count("\"") == 2) {
+    return if "0123456789".bytes.any(digit => written.has(digit)) { none } else { written.trim() }
+  }
+
+  if typed is "\"\"" | "\" \"" { return "" }
+  written.replace("“", "\"").replace("”", "\"").split('"').list()[1]
+}
+
+test "every short mix of letters, digits, quotes and spaces is read by the one rule" {
+  keyword = each("holiday", "meeting")
+  var names: List<Text> = [""]
+  for _ in 0..5 {
+    names = names.flat_map(name => "é7\"“” \u{a0}\u{200b}".chars.map(c => "{name}{c}"))
+    for name in names {
+      if name.contains("  ") or name.ends_with(" ") or name.ends_with("\u{a0}") { continue }
+      expect (name, name_read(keyword, name)) == (name, name_meant(name))
+    }
+  }
+}
+
 type FewDays = Int where 1 <= it <= 4
 
 test "a body is read with its own requirement and holidays, and no others" (
