@@ -8,16 +8,6 @@
 - **What does it mean to check a month?** It's taken to mean giving the deadline and the skipped days
   of every meeting held in that month. Nothing records when a notice went up, and nothing is compared
   with today's date.
-- **Should a holiday's name be allowed to have numbers at all?** A name is free text, so
-  "Winter closure through Dec 28" can't be told from "July 4 (observed)", and both are read as one
-  day, with no warning. If the 27th and 28th are lost that way, 3 days' notice for 2027-12-29 is given
-  as the 23rd, and should be the 21st. Refusing every digit would catch it, and would also refuse
-  "4th of July". For now, only the forms that README.md lists are refused.
-- **Should a meeting's title be allowed to begin with a number?** It is, for "10 Main Street". So
-  `meeting 2028-03-07 14, 21, 28` is one meeting, and the month's check leaves out the other three.
-  The alternative is to refuse it, as for a holiday.
-- **Should a title be allowed to have a date?** It isn't, so "Approve minutes of 2027-01-05" and
-  "Case 2027-01-001" have to be reworded. Allowing them would let two lines that were run together load.
 - **Should the office say which years' holidays are complete?** One holiday in a year ends the warning
   for that year. So a list that stops at next New Year's Day, or a file that's cut short, gives late
   deadlines for the rest of that year with no warning. A line for each finished year would catch that.
@@ -32,7 +22,9 @@
 6. A month's check leaves out no meeting of that month, and gives each the deadline that it has alone.
 7. A mistake in the list of bodies is never passed over, since a lost holiday would make a notice late.
    Each line is a comment, is blank, or is taken into its own body, or else the whole file is refused.
-   That can't cover a well-formed line that says the wrong thing, or days in a name (see above).
+   That can't cover a well-formed line that says the wrong thing, or days in words or inside quotes.
+8. No file is accepted that has a digit in a holiday's name or a meeting's title, unless that name is in
+   quotes.
 
 ## Other rules
 - Weekends are Saturday and Sunday, for every body.
@@ -50,6 +42,7 @@
 - A name is printed as it's written, but checked and searched as it would be typed: any dash is a hyphen,
   curly quotes are straight, any run of spaces is one space, and invisible characters are left out. The
   search itself is read in the same way.
+- So spaces and invisible characters outside a name's quotes are ignored, and quotes with nothing
+  visible between them are no name. The double quotes are `"`, `“` and `”`, in any pairing.
 - A file is refused if it has no bodies, two bodies whose names would be typed the same apart from case,
-  a control character other than a tab or the white space at a line's ends, or a name that holds another
-  day (README.md says which forms).
+  or a control character other than a tab or the white space at a line's ends.

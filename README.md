@@ -48,17 +48,20 @@ Each body has one `notice` line, with its number of business days, and any numbe
 gives no deadlines, and exits with 2.
 
 **A line gives one day.** There are no ranges, so a closure needs a line for each of its days. To catch
-one that's written as a range or a list, the program refuses:
-- any name that contains something of the form YYYY-MM-DD
-- a holiday's or meeting's name that begins with a dash, `&`, `and`, `to`, `through` or the like, and
-  then a day of the month, as in `holiday 2027-12-24 - 28 Winter closure` or `… to Dec 28`
-- a holiday's name that begins with a number of one or two digits, as in `holiday 2027-11-25 26, 29`,
-  unless it's written like `4th of July`, `4-H Fair`, `9/11` or `1:00`
+one that's written as a range or a list, **a holiday's name or a meeting's title that has a digit (0 to 9)
+must be in double quotes,** or the file is refused:
 
-It can't catch every wording. `holiday 2027-12-24 Winter closure through Dec 28` is **one** day with
-that name, and `meeting 2028-03-07 14, 21, 28` is **one** meeting. Nor can it tell that a real date is
-the wrong one, or that a line was left out or has become part of a comment. To take a body out, comment
-out all of its lines, or those that are left will belong to the body above.
+    holiday 2027-07-05 "4th of July (observed)"
+    meeting 2027-07-06 "Approve minutes of 2027-06-01"
+
+A name is in quotes if it begins and ends with a double quote, straight or curly, and has no other
+between them. Those two aren't printed, and `""` is no name. Any other name is printed as it's written.
+A body's name needs no quotes, as in `body Fire District 3`, but can't contain a YYYY-MM-DD.
+
+**Days in words or inside quotes are never counted.** `holiday 2027-11-25 Thanksgiving and the day after`
+is **one** day, and so is `holiday 2027-12-24 "Winter closure through Dec 28"`. Nor can the program tell
+that a real date is the wrong one, or that a line was left out or has become part of a comment. To take a
+body out, comment out all of its lines, or those that are left will belong to the body above.
 
 **Only declared holidays count.** List them for each year, and list the observed day of one that falls
 on a weekend. A deadline comes with a warning if its count passes through a year that has none. A year
@@ -87,6 +90,7 @@ whose list is only partly entered gets no warning.
   line that's below one.
 - Each body has exactly the name, the requirement, the holiday dates and the meeting dates that its own
   lines give. A line's date is the one that follows its first word.
+- No holiday's name or meeting's title has a digit, unless that name is in quotes.
 
 **The conversation:**
 - It only begins once a file has been accepted, and it uses that file's bodies.
@@ -101,15 +105,15 @@ whose list is only partly entered gets no warning.
   nothing else.
 
 The proofs rely on Stet's own library for the calendar, for reading and writing dates and numbers, and
-for trimming and splitting text. Only the count is proved never to panic and always to end. The other
-proofs are about the calls that return.
+for trimming and splitting text and saying which characters can't be seen. Only the count is proved never
+to panic and always to end. The other proofs are about the calls that return.
 
 ## What's only tested
 
 - That a good file is accepted, and that a refusal gives the right line, message and exit code. A
   program that refused every file would meet the proofs about the file.
-- Reading the names of holidays and meetings, and refusing a repeated name, a control character or a
-  name that holds another day.
+- That a holiday or a meeting gets the name on its line, without its quotes.
+- Refusing a control character, or a body's name that's repeated or holds a date.
 - Which bodies a search lists, and in what order.
 - Reading the command line and the typed lines, `quit`, going back, asking again after a bad number or
   date, and which question follows an answer.

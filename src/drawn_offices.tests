@@ -13,13 +13,16 @@ pub fn day_date(day: Int) -> Date {
 }
 
 // Some of these look like other parts of the file.
-pub table Name | text: Str {
-  unnamed      | ""
-  plain        | "Winter closure"
-  accented     | "Día de Reyes"
-  numbered     | "4th Street Fair"
-  keywords     | "body notice 9"
-  hash         | "# not a comment"
+pub table Name | written: Str              | text: Str {
+  unnamed      | ""                        | ""
+  empty_quotes | `""`                      | ""
+  plain        | "Winter closure"          | "Winter closure"
+  accented     | "Día de Reyes"            | "Día de Reyes"
+  numbered     | `"4th Street Fair"`       | "4th Street Fair"
+  dated        | "“Minutes of 2027-12-21”" | "Minutes of 2027-12-21"
+  two_quotes   | `"Oak" and "Elm"`         | `"Oak" and "Elm"`
+  keywords     | `"body notice 9"`         | "body notice 9"
+  hash         | "# not a comment"         | "# not a comment"
 }
 
 pub type Detail =
@@ -50,8 +53,8 @@ fn Layout.write(self, line: Str) -> Text { "{@indent}{line.replace(" ", @gap)}{@
 
 fn Detail.line(self) -> Text {
   match self {
-    :holiday(day, name) => "holiday {day_date(day)} {name.text}"
-    :meeting(day, name) => "meeting {day_date(day)} {name.text}"
+    :holiday(day, name) => "holiday {day_date(day)} {name.written}"
+    :meeting(day, name) => "meeting {day_date(day)} {name.written}"
     :commented_holiday(day) => "# holiday {day_date(day)}"
     :commented_body => "#body Old Board"
     :blank => ""

@@ -236,6 +236,45 @@ test "a title in quotes may have a date" with scenarios {
   })
 }
 
+test "a name in quotes is printed without them, and any other as it's written" with scenarios {
+  office = """
+    body Fire District 3
+    notice 2
+    holiday 2027-07-05 “4th of July (observed)”
+    meeting 2027-07-06 "Approve minutes of 2027-06-01"
+    meeting 2027-07-15 "Oak" and "Elm" rezoning
+    meeting 2027-07-22 "Budget"
+    meeting 2027-07-29 ""
+    """
+  expected = """
+    {search_prompt}
+    July 2027 has 4 meetings.
+
+    Fire District 3 meets Tue 2027-07-06: Approve minutes of 2027-06-01
+      Post by Thu 2027-07-01 (2 business days ahead)
+      Skipped Tue 2027-07-06  meeting day
+      Skipped Mon 2027-07-05  holiday: 4th of July (observed)
+      Skipped Sun 2027-07-04  weekend
+      Skipped Sat 2027-07-03  weekend
+
+    Fire District 3 meets Thu 2027-07-15: "Oak" and "Elm" rezoning
+      Post by Tue 2027-07-13 (2 business days ahead)
+      Skipped Thu 2027-07-15  meeting day
+
+    Fire District 3 meets Thu 2027-07-22: Budget
+      Post by Tue 2027-07-20 (2 business days ahead)
+      Skipped Thu 2027-07-22  meeting day
+
+    Fire District 3 meets Thu 2027-07-29
+      Post by Tue 2027-07-27 (2 business days ahead)
+      Skipped Thu 2027-07-29  meeting day
+
+    {search_prompt}
+
+    """
+  with_file(office, () => { expect session("2027-07\n") == expected })
+}
+
 test "an empty or missing file is refused" with scenarios {
   with_file("# To do\n", () => {
     expect run_command("county") == refusal("the file has no bodies")

@@ -24,7 +24,9 @@ pub table Problem | message: Str {
   bad_notice      | "expected a number of business days, 1 or more"
   bad_date        | "expected a real date, written like 2027-01-18"
   second_date     | "each date needs a line of its own"
-  second_day      | "the name begins like another day: give each date a line, or reword the name"
+  unquoted_digit
+    | "the name has a digit and isn't in double quotes: "
+      + "give each day its own line, or put the name in quotes"
 }
 
 pub data Mistake { line_number: Int, problem: Problem }
@@ -44,19 +46,24 @@ type Draft {
 
 const byte_order_mark: [u8; 3] = [0xef, 0xbb, 0xbf]
 
+// Returns a holiday's name or a meeting's title, as it's to be printed.
+fn parse_name(written: Str) -> Text {
+  if look_alikes.between_quotes(written) is some(name) {
+    return if look_alikes.as_typed(name).is_empty() { "" } else { name }
+  }
+
+  // Otherwise "2027-12-24 Closed through Dec 28" would quietly be one day with an odd name.
+  if written.bytes.any(byte => byte.is_digit()) { fail Problem.unquoted_digit }
+  written
+}
+
 // Reads a date, and the name that may follow it.
 fn parse_named_date(words: [Str]) -> (Date, Text) {
   claim if succeeds { words.size >= 1 and time.parsed_date(words[0]) == result.0 }
 
   [first, ..] = words else fail Problem.bad_date
   date = Date.parse(first) else fail Problem.bad_date
-  name = words[1..].join(" ")
-
-  // Otherwise "2027-12-24 to 2027-12-31" would quietly be one day with an odd name.
-  typed = look_alikes.as_typed(name)
-  if stray_dates.has_full_date(typed) { fail Problem.second_date }
-  if stray_dates.continues_date(typed) { fail Problem.second_day }
-  (date, name)
+  (date, parse_name(words[1..].join(" ")))
 }
 
 spec fn says_detail(line: [u8], detail: Detail) -> Bool {
@@ -102,10 +109,6 @@ fn parse_line(bytes: [u8]) -> Entry? {
     }
     "holiday" => {
       (date, name) = parse_named_date(words[1..])
-
-      // "2027-11-25 26" is two days. But a meeting's title may well begin with an hour or an
-      // address.
-      if stray_dates.begins_with_bare_day(look_alikes.as_typed(name)) { fail Problem.second_day }
       :detail(:holiday(date, name))
     }
     "meeting" => {

@@ -6,6 +6,18 @@ fn mistake(contents: [u8]) -> (Int, Problem)? {
   none
 }
 
+// Returns the name that's read from a holiday's or a meeting's line, or none if it's refused.
+fn name_read(keyword: Str, written: Str) -> Text? {
+  bodies = parse("body A\nnotice 1\n{keyword} 2027-12-24 {written}") catch e {
+    expect e.line_number == 3
+    return none
+  }
+
+  names = bodies[0].holidays.values() + bodies[0].meetings.map(meeting => copy meeting.title)
+  [name] = names else panic("a line gives one day")
+  name
+}
+
 test "each body gets the lines below it" {
   contents = """
     # The county's bodies
@@ -76,8 +88,8 @@ test "a holiday that can't be read is never passed over" {
   expect mistake("{top}holiday") == (3, :bad_date)
   expect mistake("{top}holiday 2027-02-29") == (3, :bad_date)
   expect mistake("{top}holiday 1/18/2027") == (3, :bad_date)
-  expect mistake("{top}holiday 2027-12-24 to 2027-12-31") == (3, :second_date)
-  expect mistake("{top}holiday 2027-12-24 2027-12-27") == (3, :second_date)
+  expect mistake("{top}holiday 2027-12-24 to 2027-12-31") == (3, :unquoted_digit)
+  expect mistake("{top}holiday 2027-12-24 2027-12-27") == (3, :unquoted_digit)
   expect mistake("{top}# Winter\rholiday 2027-01-18") == (3, :control_char)
   expect mistake(concat([top, "holiday 2027-01-18 ", [0xe9]])) == (3, :not_utf8)
 }
@@ -89,7 +101,7 @@ test "a body's meetings are read, with or without a title" {
     Meeting { date: date("2027-01-05") },
   ]
   expect mistake("body A\nnotice 1\nmeeting 2027-01-32") == (3, :bad_date)
-  expect mistake("body A\nnotice 1\nmeeting 2027-01-05 and 2027-01-19") == (3, :second_date)
+  expect mistake("body A\nnotice 1\nmeeting 2027-01-05 and 2027-01-19") == (3, :unquoted_digit)
 }
 
 test "a range or a list of days isn't read as one day with an odd name" {
@@ -111,16 +123,16 @@ test "a range or a list of days isn't read as one day with an odd name" {
     "and 27, 7 pm",
   )
   expect mistake("body A\nnotice 1\n{each("holiday", "meeting")} 2027-12-24 {rest}")
-    == (3, :second_day)
+    == (3, :unquoted_digit)
 }
 
 test "a holiday's name can't begin with a bare day" {
-  expect mistake("body A\nnotice 1\nholiday 2027-11-25 26 Thanksgiving") == (3, :second_day)
+  expect mistake("body A\nnotice 1\nholiday 2027-11-25 26 Thanksgiving") == (3, :unquoted_digit)
 }
 
 test "a second day is refused whatever comes right after it" {
   rest = each("26, 29", "26-29", "26: Thanksgiving", "& 26 A day off", "to Nov29", "to 29Nov")
-  expect mistake("body A\nnotice 1\nholiday 2027-11-25 {rest}") == (3, :second_day)
+  expect mistake("body A\nnotice 1\nholiday 2027-11-25 {rest}") == (3, :unquoted_digit)
 }
 
 type DayOfMonth = Int where 1 <= it <= 31
@@ -137,7 +149,7 @@ test "any joining word or mark, and then any day, is refused" (day: DayOfMonth) 
       for ending in endings {
         for keyword in ["holiday", "meeting"] {
           line = "{keyword} 2027-12-01 {joiner}{spelled}{ending}"
-          expect mistake("body A\nnotice 1\n{line}") == (3, :second_day)
+          expect mistake("body A\nnotice 1\n{line}") == (3, :unquoted_digit)
         }
       }
     }
@@ -146,31 +158,31 @@ test "any joining word or mark, and then any day, is refused" (day: DayOfMonth) 
 
 test "a holiday's name that begins with any bare day is refused" {
   line = "holiday 2027-12-01 {each(1..=31)}{each(endings)}"
-  expect mistake("body A\nnotice 1\n{line}") == (3, :second_day)
+  expect mistake("body A\nnotice 1\n{line}") == (3, :unquoted_digit)
 }
 
-test "a time of day isn't taken for a day" {
+test "a time of day needs quotes, like any other number" {
   time = "{each(1..=12)}{each("pm", " pm", " AM", " p.m.", " A. M.", ":30", ":30 pm")}"
   title = "{each("", "- ", "until ")}{time} Hearing"
-  expect parse("body A\nnotice 1\nmeeting 2027-12-01 {title}")[0].meetings[0].title == title
+  expect name_read("meeting", title) is none
+  expect name_read("meeting", "\"{title}\"") == title
 }
 
 test "a second day is refused if it was pasted with special spaces or dashes" {
   rest = each("\u{2012} 28", "\u{a0}- 28", "\u{a0}28", "\u{200b}28")
-  expect mistake("body A\nnotice 1\nholiday 2027-12-24 {rest}") == (3, :second_day)
+  expect mistake("body A\nnotice 1\nholiday 2027-12-24 {rest}") == (3, :unquoted_digit)
   expect mistake("body A\nnotice 1\nholiday 2027-12-24 2027\u{2011}12\u{2011}28")
-    == (3, :second_date)
+    == (3, :unquoted_digit)
 }
 
 test "a second date is refused even if it isn't real, or is on a body line" {
   expect mistake("body A\nnotice 1\nholiday 2027-02-26 Closed until 2027-02-30")
-    == (3, :second_date)
+    == (3, :unquoted_digit)
   expect mistake("body A holiday 2027-01-18 King Day\nnotice 1") == (1, :second_date)
 }
 
-test "a name may have a dash or a number that isn't another day" {
+test "a name may have any number if it's in quotes, and none if it isn't" {
   name = each(
-    "- Christmas Eve",
     "4th of July",
     "July 4 (observed)",
     "9/11 Remembrance Day",
@@ -183,9 +195,32 @@ test "a name may have a dash or a number that isn't another day" {
     "- 7 p.m.",
     "- 7:30 Hearing",
     "To adopt Ordinance 12",
+    "10 Main Street",
+    "Approve minutes of 2027-01-05",
   )
-  bodies = parse("body A\nnotice 1\nholiday 2027-03-01 {name}\nmeeting 2027-03-02 {name}")
-  expect bodies[0].holidays.values() == [name] and bodies[0].meetings[0].title == name
+  keyword = each("holiday", "meeting")
+  expect name_read(keyword, "\"{name}\"") == name
+  expect name_read(keyword, name) is none
+}
+
+test "each digit needs quotes" {
+  expect name_read(each("holiday", "meeting"), "Room {each(0..=9)}") is none
+}
+
+test "a name with no digit is kept as it's written, unless it's in quotes" {
+  name = each("- Christmas Eve", "\"Oak\" and \"Elm\" rezoning", "\"Budget", "'Budget'", "Fête ²")
+  expect name_read(each("holiday", "meeting"), name) == name
+}
+
+test "two holidays on one day each lose their quotes, and empty quotes are no name" {
+  lines = ["\"4th of July\"", "\"\"", "“Fair”"].map(name => "holiday 2027-07-05 {name}\n")
+  expect parse("body A\nnotice 1\n{lines.join("")}")[0].holidays.values() == ["4th of July; Fair"]
+}
+
+test "a body's name needs no quotes, and keeps any that it has" {
+  name = each("Fire District 3", "\"Fire District 3\"")
+  expect parse("body {name}\nnotice 1")[0].name == name
+  expect mistake("body \"Board of 2027-01-18\"\nnotice 1") == (1, :second_date)
 }
 
 test "a pasted name is accepted or refused just as the typed one that it looks like" {
@@ -200,32 +235,18 @@ test "a pasted name is accepted or refused just as the typed one that it looks l
     " 28 Winter closure",
     "- 7 pm",
     "4-H Fair",
+    "\"4-H Fair\"",
+    "\"4-H\" \"Fair\"",
   )
   expected = mistake("{top}{start}{name}")
   for pasted in pasted_forms(name) { expect mistake("{top}{start}{pasted}") == expected }
 }
 
-test "a meeting's title may begin with a number" {
-  bodies = parse("body A\nnotice 1\nmeeting 2027-03-02 10 Main Street")
-  expect bodies[0].meetings == [Meeting { date: date("2027-03-02"), title: "10 Main Street" }]
-}
-
 // README.md gives this limit.
-test "days that come later in a name are only part of the name" {
-  bodies = parse("body A\nnotice 1\nholiday 2027-12-24 Winter closure through Dec 28")
+test "days in quotes or in words are only part of the name" {
+  name = each("\"Winter closure through Dec 28\"", "\"to 2027-12-28\"", "and the day after")
+  bodies = parse("body A\nnotice 1\nholiday 2027-12-24 {name}")
   expect bodies[0].holidays.keys() == [date("2027-12-24")]
-}
-
-// Returns the name that's read from a holiday's or a meeting's line, or none if it's refused.
-fn name_read(keyword: Str, written: Str) -> Text? {
-  bodies = parse("body A\nnotice 1\n{keyword} 2027-12-24 {written}") catch e {
-    expect e.line_number == 3
-    return none
-  }
-
-  names = bodies[0].holidays.values() + bodies[0].meetings.map(meeting => copy meeting.title)
-  [name] = names else panic("a line gives one day")
-  name
 }
 
 // What README.md says is read, for a name with no run of spaces and no white space at its end.
@@ -284,8 +305,8 @@ table BadLine  | text: Str                                | problem: Problem {
   no_date      | "holiday Christmas Eve"                  | :bad_date
   unreal_date  | "meeting 2027-11-31"                     | :bad_date
   glued_range  | "holiday 2027-12-24-28"                  | :bad_date
-  full_range   | "holiday 2027-12-24 to 2027-12-28"       | :second_date
-  short_range  | "holiday 2027-12-24 - 28 Winter closure" | :second_day
+  full_range   | "holiday 2027-12-24 to 2027-12-28"       | :unquoted_digit
+  short_range  | "holiday 2027-12-24 - 28 Winter closure" | :unquoted_digit
   hidden_line  | "# Winter\rholiday 2027-12-24"           | :control_char
   two_notices  | "notice 3 5"                             | :bad_notice
   unnamed_body | "body "                                  | :no_name
