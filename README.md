@@ -42,10 +42,12 @@ The lines below a `body` line belong to that body alone.
     notice 3
     holiday 2027-01-18 Martin Luther King Jr. Day
     meeting 2027-01-19 Budget hearing
+    complete 2027
 
-Each body has one `notice` line, with its number of business days, and any number of `holiday` and
-`meeting` lines. The name after a date is optional. If a line can't be read, the program says which,
-gives no deadlines, and exits with 2.
+Each body has one `notice` line, with its number of business days, and any number of `holiday`, `meeting`
+and `complete` lines, in any order. The name after a date is optional. A `complete` line has one year of
+four digits, and says that the body's holidays for that year are all entered. If a line can't be read, the
+program says which, gives no deadlines, and exits with 2.
 
 **A line gives one day.** There are no ranges, so a closure needs a line for each of its days. To catch
 one that's written as a range or a list, **a holiday's name or a meeting's title that has a digit (0 to 9)
@@ -86,10 +88,10 @@ whose list is only partly entered gets no warning.
 - The earliest deadline comes first, after any meeting that has none. Ties keep the file's order.
 
 **The file,** whenever it's accepted:
-- No line was passed over. Each is blank, a comment, a `body` line, or a `notice`, `holiday` or `meeting`
-  line that's below one.
-- Each body has exactly the name, the requirement, the holiday dates and the meeting dates that its own
-  lines give. A line's date is the one that follows its first word.
+- No line was passed over. Each is blank, a comment, a `body` line, or a `notice`, `holiday`, `meeting`
+  or `complete` line that's below one.
+- Each body has exactly the name, the requirement, the holiday dates, the meeting dates and the complete
+  years that its own lines give. A line's date is the one that follows its first word.
 - No holiday's name or meeting's title has a digit, unless that name is in quotes.
 
 **The conversation:**

@@ -11,6 +11,7 @@ pub data Body {
   requirement: Requirement,
   holidays: Map<Date, Text> = Map(),  // Each holiday's name, which may be empty.
   meetings: List<Meeting> = [],
+  complete_years: Set<Year> = Set(),  // The office says that these years' holidays are all entered.
 }
 
 // The spec's meaning of a business day. Only claims use this. Monday is 1 and Friday is 5.

@@ -1,11 +1,12 @@
 // Offices for tests to draw. Each can be written as a file, and says which bodies that file means.
-import time { Date }
+import time { Date, Year }
 import ./bodies { Body, Meeting }
 import ./helpers { date }
 
 // Days are numbered from Monday 2027-12-20. They're few, so that they often clash, and they cross
 // into a new month and year.
 pub type Day = Int where 0 <= it <= 20
+type NearbyYear = Int where 2026 <= it <= 2029
 type FewDays = Int where 1 <= it <= 6
 
 pub fn day_date(day: Int) -> Date {
@@ -28,7 +29,9 @@ pub table Name | written: Str              | text: Str {
 pub type Detail =
   | holiday(Day, Name)
   | meeting(Day, Name)
+  | complete(NearbyYear)
   | commented_holiday(Day)
+  | commented_complete(NearbyYear)
   | commented_body
   | blank
 
@@ -55,7 +58,9 @@ fn Detail.line(self) -> Text {
   match self {
     :holiday(day, name) => "holiday {day_date(day)} {name.written}"
     :meeting(day, name) => "meeting {day_date(day)} {name.written}"
+    :complete(year) => "complete {year}"
     :commented_holiday(day) => "# holiday {day_date(day)}"
+    :commented_complete(year) => "# complete {year}"
     :commented_body => "#body Old Board"
     :blank => ""
   }
@@ -78,9 +83,10 @@ pub fn file_lines(office: [DrawnBody]) -> List<Text> {
 
 pub fn meant_bodies(office: [DrawnBody]) -> List<Body> {
   List.filled_by(office.size, index => {
-    var names = Map<Date, List<Str>>(), meetings = List<Meeting>()
+    var names = Map<Date, List<Str>>(), meetings = List<Meeting>(), complete_years = Set<Year>()
     for (detail, _) in office[index].details {
       if detail is :holiday(day, name) { names.get_or_insert(day_date(day), []).push(name.text) }
+      if detail is :complete(year) { _ = complete_years.add(year) }
       if detail is :meeting(day, name) {
         meetings.push(Meeting { date: day_date(day), title: name.text })
       }
@@ -92,6 +98,7 @@ pub fn meant_bodies(office: [DrawnBody]) -> List<Body> {
       requirement: office[index].requirement,
       holidays: Map.of_pairs(holidays),
       meetings,
+      complete_years,
     }
   })
 }

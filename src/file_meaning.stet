@@ -1,6 +1,6 @@
 // What the lines of the office's file mean, for claims alone. It shares nothing with
 // office_file.stet, which reads them, so that a slip in either one is caught by the other.
-import time { Date }
+import time { Date, Year }
 import unicode
 import ./bodies { Body }
 
@@ -48,8 +48,19 @@ pub spec fn date_on(line: [u8], keyword: [u8]) -> Date? {
   }
 }
 
+pub spec fn complete_year_on(line: [u8]) -> Int? {
+  words = trimmed(line).word_list()
+  if is_ignored(line) or words.size != 2 or words[0] != "complete" { return none }
+  if words[1].size == 4 and words[1].all(byte => '0' <= byte <= '9') {
+    value_of_digits(words[1], 10)
+  } else {
+    none
+  }
+}
+
 pub spec fn is_detail(line: [u8]) -> Bool {
   notice_on(line) is not none
+    or complete_year_on(line) is not none
     or date_on(line, "holiday") is not none
     or date_on(line, "meeting") is not none
 }
@@ -99,11 +110,19 @@ pub spec fn dates_in(section: [[u8]], keyword: [u8]) -> [Date] {
   section.filter_map(line => date_on(line, keyword))
 }
 
-// True if the body has the section's one requirement, its holidays and its meetings, and no others.
+pub spec fn complete_years_in(section: [[u8]]) -> [Int] {
+  section.filter_map(line => complete_year_on(line))
+}
+
+// True if the body has the section's one requirement, its holidays, its meetings and its complete
+// years, and no others.
 pub spec fn is_read_from(body: Body, section: [[u8]]) -> Bool {
   notices_in(section) == [Int(body.requirement)]
     and (every date: Date {
       body.holidays.has(date) == dates_in(section, "holiday").has(date)
     })
     and body.meetings.map(meeting => meeting.date) == dates_in(section, "meeting")
+    and (every year: Year {
+      body.complete_years.has(year) == complete_years_in(section).has(year)
+    })
 }

@@ -220,13 +220,14 @@ const unquoted_digit = "the name has a digit and isn't in double quotes: "
   + "give each day its own line, or put the name in quotes"
 
 test "a file with days in a name gives no deadlines at all" with scenarios {
-  details = each(
-    "holiday 2027-12-24 Winter closure through Dec 28\nmeeting 2027-12-29",
-    "meeting 2028-03-07 14, 21, 28",
-    "holiday 2027-07-05 \"4th of July\" holiday 2027-09-06 \"Labor Day\"",
+  (details, line_number) = each(
+    ("holiday 2027-12-24 Winter closure through Dec 28\nmeeting 2027-12-29", 3),
+    ("complete 2028\nmeeting 2028-03-07 14, 21, 28", 4),
+    ("holiday 2027-07-05 \"4th of July\" holiday 2027-09-06 \"Labor Day\"", 3),
   )
   with_file("body City Council\nnotice 3\n{details}\n", () => {
-    expect run_command("county", input: "2027-12\n") == refusal("line 3: {unquoted_digit}")
+    expect run_command("county", input: "2027-12\n")
+      == refusal("line {line_number}: {unquoted_digit}")
   })
 }
 
@@ -245,6 +246,7 @@ test "a name in quotes is printed without them, and any other as it's written" w
     meeting 2027-07-15 "Oak" and "Elm" rezoning
     meeting 2027-07-22 "Budget"
     meeting 2027-07-29 ""
+    complete 2027
     """
   expected = """
     {search_prompt}
@@ -273,6 +275,13 @@ test "a name in quotes is printed without them, and any other as it's written" w
 
     """
   with_file(office, () => { expect session("2027-07\n") == expected })
+}
+
+test "a complete line with two years is refused" with scenarios {
+  with_file("body City Council\nnotice 3\ncomplete 2027 2028\n", () => {
+    expect run_command("county", input: "2027-12\n")
+      == refusal("line 3: expected one year of four digits, and nothing after it")
+  })
 }
 
 test "an empty or missing file is refused" with scenarios {

@@ -5,7 +5,8 @@
 //     notice 3
 //     holiday 2027-01-18 Martin Luther King Jr. Day
 //     meeting 2027-01-19 Regular session
-import time { Date }
+//     complete 2027
+import time { Date, Year }
 import unicode
 import ./bodies { Body, Meeting, Requirement }
 import ./file_meaning as meaning
@@ -15,7 +16,7 @@ import ./stray_dates
 pub table Problem | message: Str {
   not_utf8        | "the line isn't UTF-8"
   control_char    | "the line has a control character"
-  unknown_word    | "a line has to begin with body, notice, holiday, meeting or #"
+  unknown_word    | "a line has to begin with body, notice, holiday, meeting, complete or #"
   before_any_body | "there has to be a body line above this one"
   no_name         | "the body has no name"
   repeated_name   | "another body has this name"
@@ -23,6 +24,7 @@ pub table Problem | message: Str {
   repeated_notice | "the body already has a notice line"
   bad_notice      | "expected a number of business days, 1 or more"
   bad_date        | "expected a real date, written like 2027-01-18"
+  bad_year        | "expected one year of four digits, and nothing after it"
   second_date     | "each date needs a line of its own"
   unquoted_digit
     | "the name has a digit and isn't in double quotes: "
@@ -33,7 +35,7 @@ pub data Mistake { line_number: Int, problem: Problem }
 
 // What one line says.
 type Entry = body(Text) | detail(Detail)
-type Detail = notice(Requirement) | holiday(Date, Text) | meeting(Meeting)
+type Detail = notice(Requirement) | holiday(Date, Text) | meeting(Meeting) | complete(Year)
 
 // A body whose lines are still being read.
 type Draft {
@@ -42,6 +44,7 @@ type Draft {
   requirement: Requirement? = none,
   holidays: Map<Date, Text> = Map(),
   meetings: List<Meeting> = [],
+  complete_years: Set<Year> = Set(),
 }
 
 const byte_order_mark: [u8; 3] = [0xef, 0xbb, 0xbf]
@@ -70,10 +73,12 @@ spec fn says_detail(line: [u8], detail: Detail) -> Bool {
   days = meaning.notice_on(line)
   holiday = meaning.date_on(line, "holiday")
   meeting = meaning.date_on(line, "meeting")
+  year = meaning.complete_year_on(line)
   match detail {
-    :notice(given) => days == Int(given) and holiday is none and meeting is none
-    :holiday(date, _) => days is none and holiday == date and meeting is none
-    :meeting(held) => days is none and holiday is none and meeting == held.date
+    :notice(given) => days == Int(given) and holiday is none and meeting is none and year is none
+    :holiday(date, _) => days is none and holiday == date and meeting is none and year is none
+    :meeting(held) => days is none and holiday is none and meeting == held.date and year is none
+    :complete(given) => days is none and holiday is none and meeting is none and year == Int(given)
   }
 }
 
@@ -115,6 +120,12 @@ fn parse_line(bytes: [u8]) -> Entry? {
       (date, title) = parse_named_date(words[1..])
       :detail(:meeting(Meeting { date, title }))
     }
+    "complete" => {
+      [_, digits] = words else fail Problem.bad_year
+      if digits.size != 4 { fail Problem.bad_year }
+      year = digits.parse_digits(10) else fail Problem.bad_year
+      :detail(:complete(year))
+    }
     else => fail Problem.unknown_word
   }
 }
@@ -126,6 +137,9 @@ spec fn Draft.is_read_from(self, section: [[u8]]) -> Bool {
       @holidays.has(date) == meaning.dates_in(section, "holiday").has(date)
     })
     and @meetings.map(meeting => meeting.date) == meaning.dates_in(section, "meeting")
+    and (every year: Year {
+      @complete_years.has(year) == meaning.complete_years_in(section).has(year)
+    })
 }
 
 fn Draft.add(edit self, detail: Detail) {
@@ -141,12 +155,19 @@ fn Draft.add(edit self, detail: Detail) {
       names += name
     }
     :meeting(meeting) => @meetings.push(meeting)
+    :complete(year) => _ = @complete_years.add(year)
   }
 }
 
 fn Draft.finish(self) -> Body {
   requirement = @requirement else fail Mistake { line_number: @line_number, problem: :no_notice }
-  Body { name: @name, requirement, holidays: @holidays, meetings: @meetings }
+  Body {
+    name: @name,
+    requirement,
+    holidays: @holidays,
+    meetings: @meetings,
+    complete_years: @complete_years,
+  }
 }
 
 // Returns the bodies in the file's order, or fails with a Mistake.
@@ -207,6 +228,12 @@ pub fn parse(contents: [u8]) -> List<Body> {
           prove meaning.dates_in(section + [line], "meeting")
             == meaning.dates_in(section, "meeting")
               + if detail is :meeting(held) { [held.date] } else { [] }
+          prove meaning.complete_years_in(section + [line])
+            == meaning.complete_years_in(section)
+              + if detail is :complete(year) { [Int(year)] } else { [] }
+          prove meaning.dates_in(section + [line], "holiday")
+            == meaning.dates_in(section, "holiday")
+              + if detail is :holiday(date, _) { [date] } else { [] }
           draft.add(detail)
           prove draft.is_read_from(section + [line])
         }

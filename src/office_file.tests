@@ -104,6 +104,49 @@ test "a body's meetings are read, with or without a title" {
   expect mistake("body A\nnotice 1\nmeeting 2027-01-05 and 2027-01-19") == (3, :unquoted_digit)
 }
 
+test "a complete line may be anywhere among its body's lines, and may be repeated" {
+  contents = """
+    body A
+    complete 2028
+    notice 1
+    complete 2027
+    complete 2028
+    body B
+    notice 1
+    body C
+    notice 1
+    complete 0000
+    complete 9999
+    """
+  bodies = parse(contents)
+  expect bodies.map(body => body.complete_years.keys().sorted()) == [[2027, 2028], [], [0, 9999]]
+  expect mistake("complete 2027\nbody A\nnotice 1") == (1, :before_any_body)
+}
+
+test "a complete line has one year of exactly four digits, and nothing else" {
+  rest = each(
+    "",
+    "27",
+    "202",
+    "02027",
+    "20270",
+    "+027",
+    "-027",
+    "+2027",
+    "20x7",
+    "2_27",
+    "20é",
+    "２０２７",
+    "2027 2028",
+    "2027-2028",
+    "2027-01-01",
+    "2027.",
+    "2027 # so far",
+    "\"2027\"",
+  )
+  expect mistake("body A\nnotice 1\ncomplete {rest}") == (3, :bad_year)
+}
+
 test "a range or a list of days isn't read as one day with an odd name" {
   rest = each(
     "- 28 Winter closure",
@@ -309,6 +352,7 @@ table BadLine  | text: Str                                | problem: Problem {
   short_range  | "holiday 2027-12-24 - 28 Winter closure" | :unquoted_digit
   hidden_line  | "# Winter\rholiday 2027-12-24"           | :control_char
   two_notices  | "notice 3 5"                             | :bad_notice
+  two_years    | "complete 2027 2028"                     | :bad_year
   unnamed_body | "body "                                  | :no_name
 }
 
