@@ -194,6 +194,27 @@ test "a count through a year with no declared holidays comes with a warning" wit
   })
 }
 
+test "a year with only its first holiday entered still comes with a warning" with scenarios {
+  expected = """
+    {search_prompt}
+      1. Water Board
+    {pick_prompt}
+    Meeting date for Water Board (YYYY-MM-DD):
+    Water Board meets Mon 2027-11-29
+      Post by Thu 2027-11-25 (2 business days ahead)
+      Skipped Mon 2027-11-29  meeting day
+      Skipped Sun 2027-11-28  weekend
+      Skipped Sat 2027-11-27  weekend
+      Warning: this body's holidays for 2027 are not marked complete
+
+    {search_prompt}
+
+    """
+  with_file("body Water Board\nnotice 2\nholiday 2027-01-01 New Year's Day\n", () => {
+    expect session("water\n1\n2027-11-29\n") == expected
+  })
+}
+
 test "each question is printed before its answer is read" with scenarios {
   with_file(county, () => {
     process = start_command("county")
