@@ -24,6 +24,15 @@ fn reason_text(reason: Reason) -> Text {
 pub fn deadline_lines(body: Body, meeting: Meeting, deadline: Deadline?) -> List<Text> {
   claim result.map(line => line.bytes) == wording.answer(body, meeting, deadline)
 
+  // No day is counted in silence, unless the office has said that its year's holidays are all in.
+  claim if deadline is some(due) {
+    every day: Date {
+      if due.date <= day < meeting.date and not body.complete_years.has(day.year) {
+        result.map(line => line.bytes).has(wording.warning(day.year))
+      }
+    }
+  }
+
   title = if meeting.title.is_empty() { "" } else { ": {meeting.title}" }
   var lines: List<Text> = ["{body.name} meets {day_text(meeting.date)}{title}"]
   notice = body.requirement.with_noun("business day", "business days")
