@@ -8,9 +8,6 @@
 - **What does it mean to check a month?** It's taken to mean giving the deadline and the skipped days
   of every meeting held in that month. Nothing records when a notice went up, and nothing is compared
   with today's date.
-- **Should the office say which years' holidays are complete?** One holiday in a year ends the warning
-  for that year. So a list that stops at next New Year's Day, or a file that's cut short, gives late
-  deadlines for the rest of that year with no warning. A line for each finished year would catch that.
 
 ## Rules that must always hold
 1. The deadline is a business day for that body: never a weekend, and never one of its holidays.
@@ -25,6 +22,8 @@
    That can't cover a well-formed line that says the wrong thing, or days in words or inside quotes.
 8. No file is accepted that has a digit in a holiday's name or a meeting's title, unless that name is in
    quotes.
+9. A deadline comes without a warning only if every year that its count passes through is marked
+   complete for that body.
 
 ## Other rules
 - Weekends are Saturday and Sunday, for every body.

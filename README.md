@@ -66,8 +66,13 @@ that a real date is the wrong one, or that a line was left out or has become par
 body out, comment out all of its lines, or those that are left will belong to the body above.
 
 **Only declared holidays count.** List them for each year, and list the observed day of one that falls
-on a weekend. A deadline comes with a warning if its count passes through a year that has none. A year
-whose list is only partly entered gets no warning.
+on a weekend. Then add that year's `complete` line. It never changes a deadline, but until it's there, an
+answer whose count passes through that year ends with a warning:
+
+      Warning: this body's holidays for 2027 are not marked complete
+
+The program takes the office's word for it, so a year that's marked gets no warning, even if it has no
+holidays.
 
 ## What's proved
 
@@ -101,8 +106,8 @@ whose list is only partly entered gets no warning.
   deadline.
 - The answer to a date or a month gives the body, dates, weekdays and reasons that were worked out, with
   none added or left out.
-- An answer warns of exactly those years in which the body has no holiday, from the deadline up to the
-  day before the meeting.
+- An answer warns of exactly those years that aren't marked complete for that body, from the deadline up
+  to the day before the meeting, earliest first.
 - A conversation that ends normally has printed each question and reply, whole and in order, and
   nothing else.
 

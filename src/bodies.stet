@@ -19,19 +19,15 @@ pub spec fn Body.is_business_day(self, date: Date) -> Bool {
   1 <= date.weekday() <= 5 and not @holidays.has(date)
 }
 
-pub spec fn Body.has_holiday_in(self, year: Int) -> Bool {
-  any date, _ in @holidays { date.year == year }
-}
+// Returns the years from `first` to `last` that aren't marked complete. A holiday may still be
+// missing from those, and a count without it would give too late a deadline.
+pub fn Body.unmarked_years(self, first: Year, last: Year) -> List<Int> {
+  claim result == range_list(first, last + 1).filter(year => not @complete_years.has(year))
+  claim every year in first..=last { @complete_years.has(year) or result.has(year) }
 
-// Returns the years from `first` to `last` in which the body has no holiday. That often means that
-// its list hasn't been entered, and a count without it would give too late a deadline.
-pub fn Body.years_without_holidays(self, first: Year, last: Year) -> List<Int> {
-  claim result == range_list(first, last + 1).filter(year => not @has_holiday_in(year))
-
-  declared = Set.of(@holidays.map((date, _) => Int(date.year)))
   var years = List<Int>()
   for year in first..=last {
-    if not declared.has(year) { years.push(year) }
+    if not @complete_years.has(year) { years.push(year) }
   }
 
   years

@@ -8,15 +8,18 @@ const county = """
   holiday 2027-01-18 King Day
   meeting 2027-01-19 Budget hearing
   meeting 2027-02-01
+  complete 2027
 
   body Water Board
   notice 3
   holiday 2027-01-15
+  complete 2027
 
   body École Board of Trustees
   notice 1
   holiday 2027-01-01 New Year's Day
   meeting 2027-01-04
+  complete 2027
   """
 
 const search_prompt = "Type part of a body's name, a month (YYYY-MM) to check, or quit:"
@@ -83,6 +86,8 @@ test "the example county gives the deadlines that README.md leads a newcomer to"
       "  Post by Mon 2027-02-08 (5 business days ahead)",
       "  Post by Wed 2027-02-10 (3 business days ahead)",
     ]
+    expect warned_years("2027-01-19").is_empty()
+    expect session("water\n1\n2027-11-29\n").contains("for 2027 are not marked complete")
   })
 }
 
@@ -160,7 +165,7 @@ test "a month lists its meetings, with the earliest deadline first" with scenari
       Skipped Sun 2027-01-03  weekend
       Skipped Sat 2027-01-02  weekend
       Skipped Fri 2027-01-01  holiday: New Year's Day
-      Warning: this body has no holidays declared for 2026
+      Warning: this body's holidays for 2026 are not marked complete
 
     City Council meets Tue 2027-01-19: Budget hearing
       Post by Wed 2027-01-13 (3 business days ahead)
@@ -181,10 +186,10 @@ test "a month lists its meetings, with the earliest deadline first" with scenari
 
 fn warned_years(meeting: Str) -> List<Text> {
   output = session("city\n1\n{meeting}\n")
-  output.lines().filter(line => line.contains("Warning")).map(line => copy line.last_bytes(4))
+  output.lines().filter(line => line.contains("Warning")).map(line => copy line.words().list()[5])
 }
 
-test "a count through a year with no declared holidays comes with a warning" with scenarios {
+test "a count through a year that isn't marked complete comes with a warning" with scenarios {
   with_file(county, () => {
     expect warned_years("2027-06-15").is_empty()
     expect warned_years("2028-01-01").is_empty()
@@ -215,6 +220,62 @@ test "a year with only its first holiday entered still comes with a warning" wit
   })
 }
 
+test "each body is warned of its own unmarked years, with or without holidays" with scenarios {
+  office = """
+    body City Council
+    complete 2027
+    notice 3
+    holiday 2027-12-31 New Year's Day (observed)
+    holiday 2028-01-17 Martin Luther King Jr. Day
+    meeting 2028-01-04
+    meeting 2028-01-01
+    body Water Board
+    notice 2
+    meeting 2028-01-04
+    body Library Board
+    notice 2
+    complete 2028
+    complete 2027
+    complete 2028
+    meeting 2028-01-04
+    """
+  expected = """
+    {search_prompt}
+    January 2028 has 4 meetings.
+
+    City Council meets Sat 2028-01-01
+      Post by Tue 2027-12-28 (3 business days ahead)
+      Skipped Sat 2028-01-01  meeting day
+      Skipped Fri 2027-12-31  holiday: New Year's Day (observed)
+
+    City Council meets Tue 2028-01-04
+      Post by Wed 2027-12-29 (3 business days ahead)
+      Skipped Tue 2028-01-04  meeting day
+      Skipped Sun 2028-01-02  weekend
+      Skipped Sat 2028-01-01  weekend
+      Skipped Fri 2027-12-31  holiday: New Year's Day (observed)
+      Warning: this body's holidays for 2028 are not marked complete
+
+    Water Board meets Tue 2028-01-04
+      Post by Fri 2027-12-31 (2 business days ahead)
+      Skipped Tue 2028-01-04  meeting day
+      Skipped Sun 2028-01-02  weekend
+      Skipped Sat 2028-01-01  weekend
+      Warning: this body's holidays for 2027 are not marked complete
+      Warning: this body's holidays for 2028 are not marked complete
+
+    Library Board meets Tue 2028-01-04
+      Post by Fri 2027-12-31 (2 business days ahead)
+      Skipped Tue 2028-01-04  meeting day
+      Skipped Sun 2028-01-02  weekend
+      Skipped Sat 2028-01-01  weekend
+
+    {search_prompt}
+
+    """
+  with_file(office, () => { expect session("2028-01\n") == expected })
+}
+
 test "each question is printed before its answer is read" with scenarios {
   with_file(county, () => {
     process = start_command("county")
@@ -233,7 +294,7 @@ fn refusal(message: Str) -> CommandResult {
 test "a file with a mistake gives no deadlines at all" with scenarios {
   with_file("{county}\nholiday 2027-13-01", () => {
     expect run_command("county", input: "city\n1\n2027-01-19\n")
-      == refusal("line 15: expected a real date, written like 2027-01-18")
+      == refusal("line 18: expected a real date, written like 2027-01-18")
   })
 }
 
@@ -339,8 +400,8 @@ fn model_answer(body: Body, meeting: Int, title: Str) -> (Int, Text) {
   plural = if body.requirement == 1 { "" } else { "s" }
   text += "\n  Post by {model_day(day)} ({body.requirement} business day{plural} ahead)\n{skipped}"
   for year in years.sorted() {
-    if not body.holidays.any((holiday, _) => holiday.year == year) {
-      text += "  Warning: this body has no holidays declared for {year}\n"
+    if not body.complete_years.any(marked => marked == year) {
+      text += "  Warning: this body's holidays for {year} are not marked complete\n"
     }
   }
 

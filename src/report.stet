@@ -51,14 +51,25 @@ pub fn deadline_lines(body: Body, meeting: Meeting, deadline: Deadline?) -> List
 
   eve = meeting.date.plus_days(-1) else panic("a deadline comes before its meeting")
   prove range_list(due.date.year, eve.year + 1) == wording.counted_years(due.date, meeting.date)
-  years = body.years_without_holidays(due.date.year, eve.year)
+  years = body.unmarked_years(due.date.year, eve.year)
+  prove every day: Date {
+    if due.date <= day < meeting.date { due.date.year <= day.year <= eve.year }
+  }
+
+  prove every day: Date {
+    if due.date <= day < meeting.date and not body.complete_years.has(day.year) {
+      years.has(day.year)
+    }
+  }
+
   spec above = lines.map(line => line.bytes)
   for at, year in years {
     invariant lines.map(line => line.bytes) == above + years[..at].map(wording.warning)
 
-    lines.push("  Warning: this body has no holidays declared for {year}")
+    lines.push("  Warning: this body's holidays for {year} are not marked complete")
   }
 
+  prove every year in years { lines.map(line => line.bytes).has(wording.warning(year)) }
   lines
 }
 

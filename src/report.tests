@@ -1,3 +1,4 @@
+import time { Year }
 import ./deadlines
 import ./helpers { date }
 
@@ -5,21 +6,28 @@ type NearbyYear = Int where 2024 <= it <= 2028
 type DaysFromNewYear = Int where -3 <= it <= 6
 type UpToThreeYears = Int where 1 <= it <= 780
 
-test "a year gets a warning if the count has a day in it and the body has no holiday in it" (
+test "a year gets a warning if the count has a day in it and it isn't marked, holidays or not" (
   declared: List<NearbyYear>,
+  marked: List<NearbyYear>,
   offset: DaysFromNewYear,
   requirement: UpToThreeYears,
 ) {
   holidays = Map.of(declared, year => (date("{year}-07-04"), copy ""))
-  body = Body { name: "Board", requirement, holidays }
+  body = Body {
+    name: "Board",
+    requirement,
+    holidays,
+    complete_years: Set.of(marked.map(year => Year(year))),
+  }
+
   meeting = date("2028-01-01").plus_days(offset) else panic("it's near 2028")
   due = deadlines.deadline(body, meeting) else panic("there's a deadline")
 
   var expected = List<Text>()
   for number in due.date.day_number()..meeting.day_number() {
     year = Date.from_day_number(number).year
-    if not declared.any(each => each == year) {
-      expected.push_unique("  Warning: this body has no holidays declared for {year}")
+    if not marked.any(each => each == year) {
+      expected.push_unique("  Warning: this body's holidays for {year} are not marked complete")
     }
   }
 

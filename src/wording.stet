@@ -48,7 +48,7 @@ pub spec fn counted_years(due: Date, meeting: Date) -> [Int] {
 }
 
 pub spec fn warning(year: Int) -> [u8] {
-  "  Warning: this body has no holidays declared for " + signed_decimal(year)
+  "  Warning: this body's holidays for " + signed_decimal(year) + " are not marked complete"
 }
 
 // The lines that give one meeting's deadline.
@@ -61,7 +61,7 @@ pub spec fn answer(body: Body, meeting: Meeting, deadline: Deadline?) -> [[u8]] 
   [heading(body, meeting), "  Post by " + day(due.date) + " (" + requirement(body) + " ahead)"]
     + due.skipped.map(skipped_line)
     + counted_years(due.date, meeting.date)
-      .filter(year => not body.has_holiday_in(year))
+      .filter(year => not body.complete_years.has(year))
       .map(warning)
 }
 
