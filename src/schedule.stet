@@ -71,6 +71,7 @@ pub fn check(bodies: [Body], month: YearMonth) -> List<Notice> {
 
   var notices = List<Notice>()
   for index, body in bodies {
+    // The sort is stable, so this is what settles the order of ties.
     invariant is_in_file_order(bodies, notices)
 
     for at, meeting in body.meetings {
