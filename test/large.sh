@@ -8,13 +8,15 @@ expect_lines() {
   [ "$found" = "$1" ] || { echo "expected $1 lines with '$2', but found $found"; exit 1; }
 }
 
-# There are 5,000 bodies, each with 20 years of holidays and meetings. The odd ones close on the 18th.
+# There are 5,000 bodies, each with 20 years of holidays and meetings. The odd ones close on the 18th,
+# and every fifth one hasn't marked its years complete.
 awk 'BEGIN {
   for (body = 1; body <= 5000; body++) {
     printf "body District %d Board\nnotice 3\n", body
+    if (body % 5) for (year = 2020; year < 2040; year++) printf "complete %d\n", year
     for (year = 2020; year < 2040; year++) for (month = 1; month <= 12; month++) {
       printf "holiday %d-%02d-%s Closed\n", year, month, body % 2 ? "18" : "01"
-      printf "meeting %d-%02d-19\n", year, month
+      printf "meeting %d-%02d-19 \"Session %d\"\n", year, month, month
     }
   }
 }' > office
@@ -23,6 +25,8 @@ printf '2027-01\n' | "$PROGRAM" office > out
 expect_lines 1 '^January 2027 has 5,000 meetings.$'
 expect_lines 2500 'Post by Wed 2027-01-13'
 expect_lines 2500 'Post by Thu 2027-01-14'
+expect_lines 5000 '2027-01-19: Session 1$'
+expect_lines 1000 'for 2027 are not marked complete$'
 
 printf 'board\n4321\n2027-01-19\n' | "$PROGRAM" office > out
 expect_lines 5000 '^  [0-9]*\. District'
@@ -37,3 +41,12 @@ printf '%s\n1\n9999-12-31\n' longest beyond endless | "$PROGRAM" office > out
 expect_lines 1 'Post by Mon 0000-01-03'
 expect_lines 1043548 '  weekend$'
 expect_lines 2 'No deadline'
+expect_lines 10000 'Warning'
+
+# Every year that there can be is marked, but for one.
+printf 'body Longest\nnotice 2608874\n' > office
+awk 'BEGIN { for (year = 0; year <= 9999; year++) if (year != 2027) printf "complete %04d\n", year }' >> office
+printf 'longest\n1\n9999-12-31\n' | "$PROGRAM" office > out
+expect_lines 1 'Post by Mon 0000-01-03'
+expect_lines 1 'Warning'
+expect_lines 1 'for 2027 are not marked complete$'
