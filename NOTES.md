@@ -1,13 +1,7 @@
 # Notes
 
 ## Open questions about the spec
-- **Can a body require 0 business days?** The deadline has to be a business day that is itself
-  counted, and that can't add up to 0. So a requirement is 1 or more, and 0 is refused.
-- **Is a holiday on a weekend observed on the Friday or the Monday?** The spec counts only declared
-  holidays, so nothing is moved. The office has to declare the observed day.
-- **What does it mean to check a month?** It's taken to mean giving the deadline and the skipped days
-  of every meeting held in that month. Nothing records when a notice went up, and nothing is compared
-  with today's date.
+None.
 
 ## Rules that must always hold
 1. The deadline is a business day for that body: never a weekend, and never one of its holidays.
@@ -27,10 +21,13 @@
 
 ## Other rules
 - Weekends are Saturday and Sunday, for every body.
+- A requirement is 1 or more business days, and 0 is refused.
+- A holiday that's dated on a weekend isn't moved to the Friday or the Monday.
 - A meeting may be on a weekend or a holiday, and is counted like any other.
 - A skipped day gets one reason: the meeting day, or else a holiday, or else the weekend.
 - A meeting belongs to the month in which it's held, even if its deadline is in an earlier one.
   Meetings with the same deadline keep the file's order, and one with no deadline comes first.
+- A month's check compares nothing with today's date, and nothing records when a notice went up.
 - A search matches the typed letters in order, whatever their case or accents, and its words in any
   order. Every match is listed, best first, and even a single match has to be picked.
 - `quit` and a month are never searched for. Nor is a number, while a list is waiting for a pick.

@@ -41,8 +41,9 @@ The lines below a `body` line belong to that body alone.
     body City Council
     notice 3
     holiday 2027-01-18 Martin Luther King Jr. Day
-    meeting 2027-01-19 Budget hearing
+    # The rest of 2027's holidays go here.
     complete 2027
+    meeting 2027-01-19 Budget hearing
 
 Each body has one `notice` line, with its number of business days, and any number of `holiday`, `meeting`
 and `complete` lines, in any order. The name after a date is optional. A `complete` line has one year of
@@ -63,7 +64,8 @@ A body's name needs no quotes, as in `body Fire District 3`, but can't contain a
 **Days in words or inside quotes are never counted.** `holiday 2027-11-25 Thanksgiving and the day after`
 is **one** day, and so is `holiday 2027-12-24 "Winter closure through Dec 28"`. Nor can the program tell
 that a real date is the wrong one, or that a line was left out or has become part of a comment. To take a
-body out, comment out all of its lines, or those that are left will belong to the body above.
+body out, comment out all of its lines, or those that are left will belong to the body above. That
+includes its `complete` lines, which would end that body's warnings.
 
 **Only declared holidays count.** List them for each year, and list the observed day of one that falls
 on a weekend. Then add that year's `complete` line. It never changes a deadline, but until it's there, an
