@@ -17,12 +17,24 @@ None.
 8. No file is accepted that has a digit in a holiday's name or a meeting's title, unless that name is in
    quotes.
 9. A deadline comes without a warning only if every year that its count passes through is marked
-   complete for that body.
+   complete for that body. A recurring line never marks one.
+10. Every answer is what it would be if each recurring day, except cancelled meetings, had been typed as
+    a dated line, at that line's place and earliest first.
+11. A year's list has exactly the dates that this body's counts treat as holidays.
 
 ## Other rules
 - Weekends are Saturday and Sunday, for every body.
 - A requirement is 1 or more business days, and 0 is refused.
-- A holiday that's dated on a weekend isn't moved to the Friday or the Monday.
+- A holiday that's dated on a weekend isn't moved to the Friday or the Monday. Only `observed`, on a
+  recurring line, adds that day.
+- In a recurring line, the day of the month is one or two digits, so `July 04` is read, and `July 4th`
+  and `July +4` are refused. Spaces around the colon don't matter, and a colon with nothing after it is
+  no name.
+- `from` and `until` are compared with the day after, in a line that has `day after`. A line whose limits
+  leave it no day is accepted.
+- `cancel` removes only recurring meetings, and is refused if the body's recurring lines give none on
+  that day. That's looked for, like a missing `notice` line, once every line has been read.
+- `holidays YYYY` is written in lower case, and lists a year only where a meeting's date is asked for.
 - A meeting may be on a weekend or a holiday, and is counted like any other.
 - A skipped day gets one reason: the meeting day, or else a holiday, or else the weekend.
 - A meeting belongs to the month in which it's held, even if its deadline is in an earlier one.
@@ -33,8 +45,9 @@ None.
 - `quit` and a month are never searched for. Nor is a number, while a list is waiting for a pick.
 - A number that isn't in the list, or a date that isn't real, is asked for again.
 - Dates run from 0000-01-01 to 9999-12-31. A count that would pass the first of those gives "No deadline".
-- Two holidays of one body on one date are one skipped day with both names. A repeated meeting line is
-  listed twice.
+  A day outside them has no observed day and no day after, so 9999-12-31 isn't observed for January 1.
+- Two holidays of one body on one date are one skipped day with both names, in the file's order. A
+  repeated meeting line is listed twice.
 - A name is printed as it's written, but checked and searched as it would be typed: any dash is a hyphen,
   curly quotes are straight, any run of spaces is one space, and invisible characters are left out. The
   search itself is read in the same way.
