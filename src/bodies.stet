@@ -1,5 +1,6 @@
 // A public body, and the days on which it does business.
 import time { Date, Year }
+import ./holidays { Holidays }
 
 // A deadline is itself counted, so no deadline could give 0 business days of notice.
 pub type Requirement = Int where it >= 1
@@ -9,7 +10,7 @@ pub data Meeting { date: Date, title: Text = "" }
 pub data Body {
   name: Text,
   requirement: Requirement,
-  holidays: Map<Date, Text> = Map(),  // Each holiday's name, which may be empty.
+  holidays: Holidays = Holidays(),
   meetings: List<Meeting> = [],
   complete_years: Set<Year> = Set(),  // The office says that these years' holidays are all entered.
 }

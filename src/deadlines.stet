@@ -63,7 +63,8 @@ spec fn is_true_reason(body: Body, meeting: Date, skipped: Skipped) -> Bool {
   match skipped.reason {
     :meeting_day => skipped.date == meeting
     :weekend => skipped.date.weekday() == 6 or skipped.date.weekday() == 7
-    :holiday(name) => body.holidays.get(skipped.date) is some(declared) and declared == name
+    :holiday(name) =>
+      body.holidays.has(skipped.date) and name == body.holidays.name_on(skipped.date)
   }
 }
 
@@ -181,7 +182,10 @@ pub fn deadline(body: Body, meeting: Date) -> Deadline? {
 // Declaring more holidays, or requiring more days, never lets a notice go up later.
 pub proof fn stricter_is_never_later(before: Body, after: Body, meeting: Date) {
   require before.requirement <= after.requirement
-  require every date, _ in before.holidays { after.holidays.has(date) }
+  require every date: Date {
+    if before.holidays.has(date) { after.holidays.has(date) }
+  }
+
   claim if deadline(after, meeting) is some(stricter) {
     deadline(before, meeting) is some(looser) and stricter.date <= looser.date
   }

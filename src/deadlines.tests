@@ -1,10 +1,10 @@
-import ./helpers { date }
+import ./helpers { date, dated_holidays }
 
 fn council(requirement: Int, holidays: [(Str, Str)] = []) -> Body {
   Body {
     name: "City Council",
     requirement,
-    holidays: Map.of(holidays, ((day, name)) => (date(day), copy name)),
+    holidays: dated_holidays(holidays.map(((day, name)) => (date(day), copy name))),
   }
 }
 
@@ -88,7 +88,7 @@ test "matches a model that tries each day" (
     skipped.push(Skipped { date: model_date(day), reason })
   }
 
-  named = Map.of(holidays, day => (model_date(day), "Day {day}"))
+  named = dated_holidays(Set.of(holidays).map(day => (model_date(day), "Day {day}")))
   body = Body { name: "", requirement, holidays: named }
   due = deadline(body, model_date(meeting)) else panic("there's a deadline")
   expect due.date == model_date(expected)

@@ -1,7 +1,7 @@
 // Offices for tests to draw. Each can be written as a file, and says which bodies that file means.
 import time { Date, Year }
 import ./bodies { Body, Meeting }
-import ./helpers { date }
+import ./helpers { date, dated_holidays }
 
 // Days are numbered from Monday 2027-12-20. They're few, so that they often clash, and they cross
 // into a new month and year.
@@ -96,7 +96,7 @@ pub fn meant_bodies(office: [DrawnBody]) -> List<Body> {
     Body {
       name: body_names[index],
       requirement: office[index].requirement,
-      holidays: Map.of_pairs(holidays),
+      holidays: dated_holidays(holidays),
       meetings,
       complete_years,
     }

@@ -1,6 +1,13 @@
 import time { Date }
+import ./holidays { Holidays }
 
 pub fn date(text: Str) -> Date { Date.parse(text) else panic("a test has an invalid date") }
+
+pub fn dated_holidays(lines: [(Date, Text)]) -> Holidays {
+  var holidays = Holidays()
+  for (day, name) in lines { holidays.add(:dated(day), name) }
+  holidays
+}
 
 // What's typed, and the characters that pasted text may have in its place.
 const look_alikes: [(Str, Str); 5] = [

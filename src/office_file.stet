@@ -10,6 +10,7 @@ import time { Date, Year }
 import unicode
 import ./bodies { Body, Meeting, Requirement }
 import ./file_meaning as meaning
+import ./holidays { Holidays }
 import ./look_alikes
 import ./stray_dates
 
@@ -42,7 +43,7 @@ type Draft {
   line_number: Int,
   name: Text,
   requirement: Requirement? = none,
-  holidays: Map<Date, Text> = Map(),
+  holidays: Holidays = Holidays(),
   meetings: List<Meeting> = [],
   complete_years: Set<Year> = Set(),
 }
@@ -148,12 +149,7 @@ fn Draft.add(edit self, detail: Detail) {
       if @requirement is not none { fail Problem.repeated_notice }
       @requirement = days
     }
-    :holiday(date, name) => {
-      // Two holidays can fall on one day.
-      edit names = @holidays.get_or_insert(date, "")
-      if not names.is_empty() and not name.is_empty() { names += "; " }
-      names += name
-    }
+    :holiday(date, name) => @holidays.add(:dated(date), name)
     :meeting(meeting) => @meetings.push(meeting)
     :complete(year) => _ = @complete_years.add(year)
   }

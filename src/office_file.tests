@@ -1,10 +1,12 @@
 import ./drawn_offices { DrawnOffice, file_lines, meant_bodies }
-import ./helpers { date, pasted_forms }
+import ./helpers { date, dated_holidays, pasted_forms }
 
 fn mistake(contents: [u8]) -> (Int, Problem)? {
   _ = parse(contents) catch e { return (e.line_number, e.problem) }
   none
 }
+
+fn only_holiday(day: Str, name: Str) -> Holidays { dated_holidays([(date(day), copy name)]) }
 
 // Returns the name that's read from a holiday's or a meeting's line, or none if it's refused.
 fn name_read(keyword: Str, written: Str) -> Text? {
@@ -13,8 +15,14 @@ fn name_read(keyword: Str, written: Str) -> Text? {
     return none
   }
 
-  names = bodies[0].holidays.values() + bodies[0].meetings.map(meeting => copy meeting.title)
-  [name] = names else panic("a line gives one day")
+  if keyword == "meeting" {
+    [meeting] = bodies[0].meetings else panic("a line gives one day")
+    expect bodies[0].holidays == Holidays()
+    return meeting.title
+  }
+
+  name = bodies[0].holidays.get(date("2027-12-24")) else panic("a line gives its day")
+  expect bodies[0].holidays == only_holiday("2027-12-24", name) and bodies[0].meetings.is_empty()
   name
 }
 
@@ -33,12 +41,12 @@ test "each body gets the lines below it" {
     Body {
       name: "City Council",
       requirement: 3,
-      holidays: Map.of_pairs([(date("2027-01-18"), "King Day")]),
+      holidays: dated_holidays([(date("2027-01-18"), "King Day")]),
     },
     Body {
       name: "Water Board",
       requirement: 10,
-      holidays: Map.of_pairs([(date("2027-02-15"), "")]),
+      holidays: dated_holidays([(date("2027-02-15"), "")]),
     },
   ]
 }
@@ -50,7 +58,7 @@ test "a byte-order mark, CR LF, tabs and extra spaces make no difference" {
 
 test "two holidays on one day keep both names" {
   bodies = parse("body A\nnotice 1\nholiday 2025-01-20 King Day\nholiday 2025-01-20 Inauguration")
-  expect bodies[0].holidays.values() == ["King Day; Inauguration"]
+  expect bodies[0].holidays == only_holiday("2025-01-20", "King Day; Inauguration")
 }
 
 test "a mistake in a body's name or place is reported with its line" {
@@ -257,7 +265,8 @@ test "a name with no digit is kept as it's written, unless it's in quotes" {
 
 test "two holidays on one day each lose their quotes, and empty quotes are no name" {
   lines = ["\"4th of July\"", "\"\"", "“Fair”"].map(name => "holiday 2027-07-05 {name}\n")
-  expect parse("body A\nnotice 1\n{lines.join("")}")[0].holidays.values() == ["4th of July; Fair"]
+  expect parse("body A\nnotice 1\n{lines.join("")}")[0].holidays
+    == only_holiday("2027-07-05", "4th of July; Fair")
 }
 
 test "a body's name needs no quotes, and keeps any that it has" {
@@ -289,7 +298,7 @@ test "a pasted name is accepted or refused just as the typed one that it looks l
 test "days in quotes or in words are only part of the name" {
   name = each("\"Winter closure through Dec 28\"", "\"to 2027-12-28\"", "and the day after")
   bodies = parse("body A\nnotice 1\nholiday 2027-12-24 {name}")
-  expect bodies[0].holidays.keys() == [date("2027-12-24")]
+  expect bodies[0].holidays == only_holiday("2027-12-24", name.trim_chars("\""))
 }
 
 // What README.md says is read, for a name with no run of spaces and no white space at its end.
@@ -324,7 +333,7 @@ test "a body is read with its own requirement and holidays, and no others" (
   for index, (requirement, days) in written {
     contents += "body Board {index}\nnotice {requirement}\n"
     for day in days { contents += "holiday 2027-03-0{day}\n" }
-    holidays = Map.of(days, day => (date("2027-03-0{day}"), copy ""))
+    holidays = dated_holidays(days.map(day => (date("2027-03-0{day}"), copy "")))
     expected.push(Body { name: "Board {index}", requirement, holidays })
   }
 
@@ -390,7 +399,10 @@ test "a holiday that's run into the line above is refused, unless that's a comme
   }
 }
 
-fn day_count(bodies: [Body]) -> Int { bodies.sum(body => body.holidays.size + body.meetings.size) }
+// Counts the lines that were taken, where no body has more than one holiday.
+fn day_count(bodies: [Body]) -> Int {
+  bodies.sum(body => Int(body.holidays != Holidays()) + body.meetings.size)
+}
 
 test "one wrong byte never makes a holiday or a meeting vanish, unless it makes a comment" {
   wrong = u8(each(0..256))

@@ -17,6 +17,9 @@ pub data Recurrence {
   until: Date? = none,
 }
 
+// What a holiday's or a meeting's line says in the place of its date.
+pub type Days = dated(Date) | recurring(Recurrence)
+
 // Counts the days of a date's month, from `start` up to `end`, that have that date's weekday.
 spec fn count_alike(date: Date, start: Int, end: Int) -> Int {
   range_list(start, end).count(
@@ -90,6 +93,17 @@ pub spec fn Recurrence.adds(self, date: Date) -> Bool {
   @is_observed
     and (date.plus_days(1) is some(next) and next.weekday() == 6 and @gives(next)
       or date.plus_days(-1) is some(eve) and eve.weekday() == 7 and @gives(eve))
+}
+
+pub spec fn Days.gives(self, date: Date) -> Bool {
+  match self {
+    :dated(only) => date == only
+    :recurring(recurrence) => recurrence.gives(date)
+  }
+}
+
+pub spec fn Days.adds(self, date: Date) -> Bool {
+  self is :recurring(recurrence) and recurrence.adds(date)
 }
 
 fn Placed.falls_on(self, date: Date) -> Bool {

@@ -1,6 +1,6 @@
 import time { Year }
 import ./deadlines
-import ./helpers { date }
+import ./helpers { date, dated_holidays }
 
 type NearbyYear = Int where 2024 <= it <= 2028
 type DaysFromNewYear = Int where -3 <= it <= 6
@@ -12,7 +12,7 @@ test "a year gets a warning if the count has a day in it and it isn't marked, ho
   offset: DaysFromNewYear,
   requirement: UpToThreeYears,
 ) {
-  holidays = Map.of(declared, year => (date("{year}-07-04"), copy ""))
+  holidays = dated_holidays(declared.map(year => (date("{year}-07-04"), copy "")))
   body = Body {
     name: "Board",
     requirement,

@@ -1,5 +1,5 @@
 import time { Date }
-import ./helpers { date }
+import ./helpers { date, dated_holidays }
 
 const march = YearMonth { year: 2027, month: 3 }
 
@@ -7,7 +7,7 @@ fn board(requirement: Int, meetings: [Str], holidays: [Str] = []) -> Body {
   Body {
     name: "Board",
     requirement,
-    holidays: Map.of(holidays, day => (date(day), copy "")),
+    holidays: dated_holidays(holidays.map(day => (date(day), copy ""))),
     meetings: meetings.map(day => Meeting { date: date(day) }),
   }
 }
@@ -66,7 +66,7 @@ test "the order is that of going through the file once for each day" (drawn: Lis
   bodies = drawn.map(body => Body {
     name: "Board",
     requirement: body.requirement,
-    holidays: Map.of(body.holidays, day => (nearby_date(day), copy "")),
+    holidays: dated_holidays(body.holidays.map(day => (nearby_date(day), copy ""))),
     meetings: List.filled_by(body.meetings.size, at => Meeting {
       date: nearby_date(body.meetings[at]),
       title: "Session {at}",
