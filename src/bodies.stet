@@ -1,17 +1,21 @@
 // A public body, and the days on which it does business.
-import time { Date, Year }
+import time { Date, Year, YearMonth }
 import ./holidays { Holidays }
+import ./recurrence { Days }
 
 // A deadline is itself counted, so no deadline could give 0 business days of notice.
 pub type Requirement = Int where it >= 1
 
 pub data Meeting { date: Date, title: Text = "" }
 
+// One line of the file, which gives a meeting on each of its days.
+pub data MeetingLine { days: Days, title: Text = "" }
+
 pub data Body {
   name: Text,
   requirement: Requirement,
   holidays: Holidays = Holidays(),
-  meetings: List<Meeting> = [],
+  meetings: List<MeetingLine> = [],
   complete_years: Set<Year> = Set(),  // The office says that these years' holidays are all entered.
 }
 
@@ -32,4 +36,50 @@ pub fn Body.unmarked_years(self, first: Year, last: Year) -> List<Int> {
   }
 
   years
+}
+
+pub spec fn is_held_in(meeting: Meeting, month: YearMonth) -> Bool {
+  meeting.date.year == month.year and meeting.date.month == month.month
+}
+
+// True if one of the body's lines gives this meeting.
+pub spec fn Body.holds(self, meeting: Meeting) -> Bool {
+  @meetings.any(line => line.title == meeting.title and @meets_on(line, meeting.date))
+}
+
+spec fn Body.meets_on(self, line: MeetingLine, date: Date) -> Bool { line.days.gives(date) }
+
+// The dated lines that would be typed in place of one line, for the days of a month before `end`.
+spec fn Body.typed_for(self, line: MeetingLine, month: YearMonth, end: Int) -> [Meeting] {
+  decreases end
+
+  if end <= 1 { return [] }
+  earlier = @typed_for(line, month, end - 1)
+  date = Date.of(month.year, month.month, end - 1) else return earlier
+  if @meets_on(line, date) { earlier + [Meeting { date, title: line.title }] } else { earlier }
+}
+
+// A month's meetings as they'd be typed: each line's at that line's place, earliest first.
+pub spec fn Body.typed_out(self, month: YearMonth) -> [Meeting] {
+  @meetings.flat_map(line => @typed_for(line, month, 32))
+}
+
+pub fn Body.meetings_in(self, month: YearMonth) -> List<Meeting> {
+  claim result == @typed_out(month)
+
+  var meetings = List<Meeting>()
+  for line in @meetings {
+    match line.days {
+      :dated(date) => if date.year_month() == month {
+        meetings.push(Meeting { date, title: line.title })
+      }
+      :recurring(recurrence) => for day in 1..32 {
+        if Date.of(month.year, month.month, day) is some(date) and recurrence.falls_on(date) {
+          meetings.push(Meeting { date, title: line.title })
+        }
+      }
+    }
+  }
+
+  meetings
 }

@@ -1,6 +1,6 @@
 // Offices for tests to draw. Each can be written as a file, and says which bodies that file means.
 import time { Date, Year }
-import ./bodies { Body, Meeting }
+import ./bodies { Body, MeetingLine }
 import ./helpers { date, dated_holidays }
 
 // Days are numbered from Monday 2027-12-20. They're few, so that they often clash, and they cross
@@ -83,12 +83,13 @@ pub fn file_lines(office: [DrawnBody]) -> List<Text> {
 
 pub fn meant_bodies(office: [DrawnBody]) -> List<Body> {
   List.filled_by(office.size, index => {
-    var names = Map<Date, List<Str>>(), meetings = List<Meeting>(), complete_years = Set<Year>()
+    var names = Map<Date, List<Str>>(), meetings = List<MeetingLine>()
+    var complete_years = Set<Year>()
     for (detail, _) in office[index].details {
       if detail is :holiday(day, name) { names.get_or_insert(day_date(day), []).push(name.text) }
       if detail is :complete(year) { _ = complete_years.add(year) }
       if detail is :meeting(day, name) {
-        meetings.push(Meeting { date: day_date(day), title: name.text })
+        meetings.push(MeetingLine { days: :dated(day_date(day)), title: name.text })
       }
     }
 

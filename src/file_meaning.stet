@@ -3,6 +3,7 @@
 import time { Date, Year }
 import unicode
 import ./bodies { Body }
+import ./recurrence { Days }
 
 pub spec fn lines_of(contents: [u8]) -> [[u8]] {
   has_byte_order_mark = contents.starts_with([0xef, 0xbb, 0xbf])
@@ -39,10 +40,15 @@ pub spec fn notice_on(line: [u8]) -> Int? {
   }
 }
 
-pub spec fn date_on(line: [u8], keyword: [u8]) -> Date? {
+// The days that are given by the words after `holiday` or `meeting`.
+pub spec fn days_given(words: [[u8]]) -> Days? {
+  if words.size >= 1 and time.parsed_date(words[0]) is some(date) { :dated(date) } else { none }
+}
+
+pub spec fn days_on(line: [u8], keyword: [u8]) -> Days? {
   words = trimmed(line).word_list()
   if not is_ignored(line) and words.size >= 2 and words[0] == keyword {
-    time.parsed_date(words[1])
+    days_given(words[1..])
   } else {
     none
   }
@@ -61,8 +67,8 @@ pub spec fn complete_year_on(line: [u8]) -> Int? {
 pub spec fn is_detail(line: [u8]) -> Bool {
   notice_on(line) is not none
     or complete_year_on(line) is not none
-    or date_on(line, "holiday") is not none
-    or date_on(line, "meeting") is not none
+    or days_on(line, "holiday") is not none
+    or days_on(line, "meeting") is not none
 }
 
 // The characters that leave a mark on the screen.
@@ -82,7 +88,7 @@ pub spec fn is_in_quotes(name: [u8]) -> Bool {
 
 // True for a holiday or a meeting whose name has a digit, and isn't in quotes.
 pub spec fn may_hide_a_day(line: [u8]) -> Bool {
-  if date_on(line, "holiday") is none and date_on(line, "meeting") is none { return false }
+  if days_on(line, "holiday") is none and days_on(line, "meeting") is none { return false }
   name = trimmed(line).word_list()[2..].join(" ")
   name.any(byte => '0' <= byte <= '9') and not is_in_quotes(name)
 }
@@ -106,8 +112,12 @@ pub spec fn is_understood(lines: [[u8]], at: Int) -> Bool {
 
 pub spec fn notices_in(section: [[u8]]) -> [Int] { section.filter_map(line => notice_on(line)) }
 
-pub spec fn dates_in(section: [[u8]], keyword: [u8]) -> [Date] {
-  section.filter_map(line => date_on(line, keyword))
+pub spec fn days_in(section: [[u8]], keyword: [u8]) -> [Days] {
+  section.filter_map(line => days_on(line, keyword))
+}
+
+pub spec fn is_holiday_in(section: [[u8]], date: Date) -> Bool {
+  days_in(section, "holiday").any(days => days.gives(date) or days.adds(date))
 }
 
 pub spec fn complete_years_in(section: [[u8]]) -> [Int] {
@@ -118,10 +128,8 @@ pub spec fn complete_years_in(section: [[u8]]) -> [Int] {
 // years, and no others.
 pub spec fn is_read_from(body: Body, section: [[u8]]) -> Bool {
   notices_in(section) == [Int(body.requirement)]
-    and (every date: Date {
-      body.holidays.has(date) == dates_in(section, "holiday").has(date)
-    })
-    and body.meetings.map(meeting => meeting.date) == dates_in(section, "meeting")
+    and (every date: Date { body.holidays.has(date) == is_holiday_in(section, date) })
+    and body.meetings.map(line => line.days) == days_in(section, "meeting")
     and (every year: Year {
       body.complete_years.has(year) == complete_years_in(section).has(year)
     })

@@ -1,4 +1,5 @@
 import time { Date }
+import ./bodies { Body, Meeting }
 import ./holidays { Holidays }
 
 pub fn date(text: Str) -> Date { Date.parse(text) else panic("a test has an invalid date") }
@@ -7,6 +8,14 @@ pub fn dated_holidays(lines: [(Date, Text)]) -> Holidays {
   var holidays = Holidays()
   for (day, name) in lines { holidays.add(:dated(day), name) }
   holidays
+}
+
+// Returns the meetings of a body that has only dated ones.
+pub fn dated_meetings(body: Body) -> List<Meeting> {
+  body.meetings.map(line => {
+    :dated(day) = line.days else panic("a meeting recurs")
+    Meeting { date: day, title: line.title }
+  })
 }
 
 // What's typed, and the characters that pasted text may have in its place.

@@ -1,6 +1,7 @@
 // These tests run the real main on a simulated machine.
 import server/scenarios { CommandResult, becomes_true, run_command, start_command }
 import ./drawn_offices { Day, DrawnOffice, day_date, file_lines, meant_bodies }
+import ./helpers { dated_meetings }
 
 const county = """
   body City Council
@@ -417,7 +418,7 @@ table ModelMonth | typed: Str | title: Str {
 fn model_month(bodies: [Body], month: ModelMonth) -> Text {
   var answers = List<(Int, Text)>()
   for body in bodies {
-    for meeting in body.meetings.filter(meeting => "{meeting.date}".starts_with(month.typed)) {
+    for meeting in dated_meetings(body).filter(each => "{each.date}".starts_with(month.typed)) {
       day = meeting.date.day_number() - day_date(0).day_number()
       answers.push(model_answer(body, day, meeting.title))
     }

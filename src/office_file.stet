@@ -8,10 +8,11 @@
 //     complete 2027
 import time { Date, Year }
 import unicode
-import ./bodies { Body, Meeting, Requirement }
+import ./bodies { Body, MeetingLine, Requirement }
 import ./file_meaning as meaning
 import ./holidays { Holidays }
 import ./look_alikes
+import ./recurrence { Days }
 import ./stray_dates
 
 pub table Problem | message: Str {
@@ -36,7 +37,7 @@ pub data Mistake { line_number: Int, problem: Problem }
 
 // What one line says.
 type Entry = body(Text) | detail(Detail)
-type Detail = notice(Requirement) | holiday(Date, Text) | meeting(Meeting) | complete(Year)
+type Detail = notice(Requirement) | holiday(Days, Text) | meeting(MeetingLine) | complete(Year)
 
 // A body whose lines are still being read.
 type Draft {
@@ -44,7 +45,7 @@ type Draft {
   name: Text,
   requirement: Requirement? = none,
   holidays: Holidays = Holidays(),
-  meetings: List<Meeting> = [],
+  meetings: List<MeetingLine> = [],
   complete_years: Set<Year> = Set(),
 }
 
@@ -62,24 +63,27 @@ fn parse_name(written: Str) -> Text {
 }
 
 // Reads a date, and the name that may follow it.
-fn parse_named_date(words: [Str]) -> (Date, Text) {
-  claim if succeeds { words.size >= 1 and time.parsed_date(words[0]) == result.0 }
+fn parse_named_days(words: [Str]) -> (Days, Text) {
+  claim if succeeds {
+    meaning.days_given(words.map(word => word.bytes)) == result.0
+  }
 
   [first, ..] = words else fail Problem.bad_date
   date = Date.parse(first) else fail Problem.bad_date
-  (date, parse_name(words[1..].join(" ")))
+  (:dated(date), parse_name(words[1..].join(" ")))
 }
 
 spec fn says_detail(line: [u8], detail: Detail) -> Bool {
-  days = meaning.notice_on(line)
-  holiday = meaning.date_on(line, "holiday")
-  meeting = meaning.date_on(line, "meeting")
+  notice = meaning.notice_on(line)
+  holiday = meaning.days_on(line, "holiday")
+  meeting = meaning.days_on(line, "meeting")
   year = meaning.complete_year_on(line)
   match detail {
-    :notice(given) => days == Int(given) and holiday is none and meeting is none and year is none
-    :holiday(date, _) => days is none and holiday == date and meeting is none and year is none
-    :meeting(held) => days is none and holiday is none and meeting == held.date and year is none
-    :complete(given) => days is none and holiday is none and meeting is none and year == Int(given)
+    :notice(given) => notice == Int(given) and holiday is none and meeting is none and year is none
+    :holiday(days, _) => notice is none and holiday == days and meeting is none and year is none
+    :meeting(held) => notice is none and holiday is none and meeting == held.days and year is none
+    :complete(given) =>
+      notice is none and holiday is none and meeting is none and year == Int(given)
   }
 }
 
@@ -114,12 +118,12 @@ fn parse_line(bytes: [u8]) -> Entry? {
       :detail(:notice(Requirement.of(days) else fail Problem.bad_notice))
     }
     "holiday" => {
-      (date, name) = parse_named_date(words[1..])
-      :detail(:holiday(date, name))
+      (days, name) = parse_named_days(words[1..])
+      :detail(:holiday(days, name))
     }
     "meeting" => {
-      (date, title) = parse_named_date(words[1..])
-      :detail(:meeting(Meeting { date, title }))
+      (days, title) = parse_named_days(words[1..])
+      :detail(:meeting(MeetingLine { days, title }))
     }
     "complete" => {
       [_, digits] = words else fail Problem.bad_year
@@ -134,10 +138,8 @@ fn parse_line(bytes: [u8]) -> Entry? {
 // True if the draft holds all that the section's lines say, and nothing else.
 spec fn Draft.is_read_from(self, section: [[u8]]) -> Bool {
   meaning.notices_in(section) == (if @requirement is some(days) { [Int(days)] } else { [] })
-    and (every date: Date {
-      @holidays.has(date) == meaning.dates_in(section, "holiday").has(date)
-    })
-    and @meetings.map(meeting => meeting.date) == meaning.dates_in(section, "meeting")
+    and (every date: Date { @holidays.has(date) == meaning.is_holiday_in(section, date) })
+    and @meetings.map(line => line.days) == meaning.days_in(section, "meeting")
     and (every year: Year {
       @complete_years.has(year) == meaning.complete_years_in(section).has(year)
     })
@@ -149,7 +151,7 @@ fn Draft.add(edit self, detail: Detail) {
       if @requirement is not none { fail Problem.repeated_notice }
       @requirement = days
     }
-    :holiday(date, name) => @holidays.add(:dated(date), name)
+    :holiday(days, name) => @holidays.add(days, name)
     :meeting(meeting) => @meetings.push(meeting)
     :complete(year) => _ = @complete_years.add(year)
   }
@@ -221,15 +223,15 @@ pub fn parse(contents: [u8]) -> List<Body> {
           edit draft = drafts.last() else fail Problem.before_any_body
           spec section = meaning.sections(lines[..line_number - 1])[last]
           prove draft.is_read_from(section)
-          prove meaning.dates_in(section + [line], "meeting")
-            == meaning.dates_in(section, "meeting")
-              + if detail is :meeting(held) { [held.date] } else { [] }
+          prove meaning.days_in(section + [line], "meeting")
+            == meaning.days_in(section, "meeting")
+              + if detail is :meeting(held) { [held.days] } else { [] }
           prove meaning.complete_years_in(section + [line])
             == meaning.complete_years_in(section)
               + if detail is :complete(year) { [Int(year)] } else { [] }
-          prove meaning.dates_in(section + [line], "holiday")
-            == meaning.dates_in(section, "holiday")
-              + if detail is :holiday(date, _) { [date] } else { [] }
+          prove meaning.days_in(section + [line], "holiday")
+            == meaning.days_in(section, "holiday")
+              + if detail is :holiday(days, _) { [days] } else { [] }
           draft.add(detail)
           prove draft.is_read_from(section + [line])
         }

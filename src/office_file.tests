@@ -105,8 +105,8 @@ test "a holiday that can't be read is never passed over" {
 test "a body's meetings are read, with or without a title" {
   bodies = parse("body A\nnotice 1\nmeeting 2027-01-19 Budget hearing\nmeeting 2027-01-05")
   expect bodies[0].meetings == [
-    Meeting { date: date("2027-01-19"), title: "Budget hearing" },
-    Meeting { date: date("2027-01-05") },
+    MeetingLine { days: :dated(date("2027-01-19")), title: "Budget hearing" },
+    MeetingLine { days: :dated(date("2027-01-05")) },
   ]
   expect mistake("body A\nnotice 1\nmeeting 2027-01-32") == (3, :bad_date)
   expect mistake("body A\nnotice 1\nmeeting 2027-01-05 and 2027-01-19") == (3, :unquoted_digit)

@@ -1,14 +1,10 @@
 // Checks all the meetings of a month at once.
 import time { YearMonth }
-import ./bodies { Body, Meeting }
+import ./bodies { Body, Meeting, is_held_in }
 import ./deadlines { Deadline, deadline }
 
 // A notice that has to be posted. `body` is a position in the list of bodies.
 pub data Notice { body: Size, meeting: Meeting, deadline: Deadline? }
-
-spec fn is_held_in(meeting: Meeting, month: YearMonth) -> Bool {
-  meeting.date.year == month.year and meeting.date.month == month.month
-}
 
 // True if `a` has an earlier deadline than `b`, or has none while `b` has one.
 spec fn is_due_before(a: Notice, b: Notice) -> Bool {
@@ -16,15 +12,15 @@ spec fn is_due_before(a: Notice, b: Notice) -> Bool {
 }
 
 // True if the file gives `a`'s meeting above `b`'s.
-spec fn is_written_above(bodies: [Body], a: Notice, b: Notice) -> Bool {
+spec fn is_written_above(bodies: [Body], month: YearMonth, a: Notice, b: Notice) -> Bool {
   a.body < b.body
     or a.body == b.body < bodies.size
-      and appears_before(bodies[a.body].meetings, a.meeting, b.meeting)
+      and appears_before(bodies[a.body].typed_out(month), a.meeting, b.meeting)
 }
 
-spec fn is_in_file_order(bodies: [Body], notices: [Notice]) -> Bool {
+spec fn is_in_file_order(bodies: [Body], month: YearMonth, notices: [Notice]) -> Bool {
   every j in 0..notices.size {
-    every i in 0..j { is_written_above(bodies, notices[i], notices[j]) }
+    every i in 0..j { is_written_above(bodies, month, notices[i], notices[j]) }
   }
 }
 
@@ -37,18 +33,18 @@ fn Notice.urgency(self) -> Int {
 pub fn check(bodies: [Body], month: YearMonth) -> List<Notice> {
   // No meeting of the month is left out.
   claim every index, body in bodies {
-    every meeting in body.meetings {
-      if is_held_in(meeting, month) {
+    every meeting: Meeting {
+      if body.holds(meeting) and is_held_in(meeting, month) {
         any notice in result { notice.body == index and notice.meeting == meeting }
       }
     }
   }
 
   // Nothing else is listed.
-  claim result.size == bodies.sum(body => body.meetings.count(each => is_held_in(each, month)))
+  claim result.size == bodies.sum(body => body.typed_out(month).size)
   claim every notice in result {
     notice.body < bodies.size
-      and bodies[notice.body].meetings.has(notice.meeting)
+      and bodies[notice.body].holds(notice.meeting)
       and is_held_in(notice.meeting, month)
   }
 
@@ -65,23 +61,22 @@ pub fn check(bodies: [Body], month: YearMonth) -> List<Notice> {
 
   claim every j in 0..result.size {
     every i in 0..j {
-      is_due_before(result[i], result[j]) or is_written_above(bodies, result[i], result[j])
+      is_due_before(result[i], result[j]) or is_written_above(bodies, month, result[i], result[j])
     }
   }
 
   var notices = List<Notice>()
   for index, body in bodies {
     // The sort is stable, so this is what settles the order of ties.
-    invariant is_in_file_order(bodies, notices)
+    invariant is_in_file_order(bodies, month, notices)
 
-    for at, meeting in body.meetings {
+    meetings = body.meetings_in(month)
+    for at, meeting in meetings {
       invariant every notice in notices {
-        notice.body < index or notice.body == index and body.meetings[..at].has(notice.meeting)
+        notice.body < index or notice.body == index and meetings[..at].has(notice.meeting)
       }
 
-      if meeting.date.year_month() == month {
-        notices.push(Notice { body: index, meeting, deadline: deadline(body, meeting.date) })
-      }
+      notices.push(Notice { body: index, meeting, deadline: deadline(body, meeting.date) })
     }
   }
 

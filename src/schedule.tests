@@ -1,5 +1,7 @@
 import time { Date }
-import ./helpers { date, dated_holidays }
+import ./bodies { MeetingLine }
+import ./helpers { date, dated_holidays, dated_meetings }
+import ./recurrence { Placed, Recurrence }
 
 const march = YearMonth { year: 2027, month: 3 }
 
@@ -8,7 +10,7 @@ fn board(requirement: Int, meetings: [Str], holidays: [Str] = []) -> Body {
     name: "Board",
     requirement,
     holidays: dated_holidays(holidays.map(day => (date(day), copy ""))),
-    meetings: meetings.map(day => Meeting { date: date(day) }),
+    meetings: meetings.map(day => MeetingLine { days: :dated(date(day)) }),
   }
 }
 
@@ -53,6 +55,31 @@ test "a meeting with no deadline is listed first" {
     == ["0 0000-01-02 none", "0 0000-01-05 0000-01-04"]
 }
 
+fn weekly(weekday: Int, title: Str) -> MeetingLine {
+  MeetingLine { days: :recurring(Recurrence { pattern: :weekly(weekday) }), title }
+}
+
+test "a recurring meeting's ties are settled by its line's place, and then by its day" {
+  meetings: List<MeetingLine> = [
+    weekly(1, "Monday"),
+    MeetingLine { days: :dated(date("2027-03-07")), title: "Dated" },
+    weekly(6, "Saturday"),
+    weekly(1, "Monday"),
+  ]
+  notices = check([Body { ..board(1, []), meetings }], march)
+  expect notices.size == 15
+  expect notices[2..6].map(notice => "{notice.meeting.date} {notice.meeting.title}")
+    == ["2027-03-08 Monday", "2027-03-07 Dated", "2027-03-06 Saturday", "2027-03-08 Monday"]
+}
+
+test "a meeting that recurs on the day after belongs to the month in which it's held" {
+  last_sunday = Placed { place: :last, weekday: 7, month: none }
+  line = MeetingLine { days: :recurring(Recurrence { pattern: :day_after(last_sunday) }) }
+  body = Body { ..board(1, []), meetings: [line] }
+  expect summary([body], YearMonth { year: 2027, month: 2 }) == ["0 2027-02-01 2027-01-29"]
+  expect summary([body]) == ["0 2027-03-01 2027-02-26", "0 2027-03-29 2027-03-26"]
+}
+
 // These days run from the end of February into March, and are few enough that deadlines often tie.
 type NearbyDay = Int where -3 <= it <= 9
 type FewDays = Int where 1 <= it <= 4
@@ -67,8 +94,8 @@ test "the order is that of going through the file once for each day" (drawn: Lis
     name: "Board",
     requirement: body.requirement,
     holidays: dated_holidays(body.holidays.map(day => (nearby_date(day), copy ""))),
-    meetings: List.filled_by(body.meetings.size, at => Meeting {
-      date: nearby_date(body.meetings[at]),
+    meetings: List.filled_by(body.meetings.size, at => MeetingLine {
+      days: :dated(nearby_date(body.meetings[at])),
       title: "Session {at}",
     }),
   })
@@ -76,7 +103,7 @@ test "the order is that of going through the file once for each day" (drawn: Lis
   var expected = List<Notice>()
   for day in -20..10 {
     for index, body in bodies {
-      for meeting in body.meetings.filter(meeting => meeting.date.month == 3) {
+      for meeting in dated_meetings(body).filter(meeting => meeting.date.month == 3) {
         due = deadline(body, meeting.date) else panic("there's a deadline")
         if due.date == nearby_date(day) {
           expected.push(Notice { body: index, meeting, deadline: due })
