@@ -1,9 +1,9 @@
 // What the lines of the office's file mean, for claims alone. It shares nothing with
 // office_file.stet, which reads them, so that a slip in either one is caught by the other.
-import time { Date, Year }
+import time { Date, Month, Year }
 import unicode
 import ./bodies { Body }
-import ./recurrence { Days }
+import ./recurrence { Days, Pattern, Place, Placed, Recurrence, Weekday }
 
 pub spec fn lines_of(contents: [u8]) -> [[u8]] {
   has_byte_order_mark = contents.starts_with([0xef, 0xbb, 0xbf])
@@ -40,9 +40,101 @@ pub spec fn notice_on(line: [u8]) -> Int? {
   }
 }
 
+pub spec fn weekday_named(word: [u8]) -> Weekday? {
+  match word {
+    "Monday" => 1
+    "Tuesday" => 2
+    "Wednesday" => 3
+    "Thursday" => 4
+    "Friday" => 5
+    "Saturday" => 6
+    "Sunday" => 7
+    else => none
+  }
+}
+
+pub spec fn month_named(word: [u8]) -> Month? {
+  for month in 1..=12 {
+    if word == time.month_names[month - 1] { return month }
+  }
+
+  none
+}
+
+spec fn place_named(word: [u8]) -> Place? {
+  match word {
+    "first" => :first
+    "second" => :second
+    "third" => :third
+    "fourth" => :fourth
+    "last" => :last
+    else => none
+  }
+}
+
+pub spec fn placed_given(words: [[u8]]) -> Placed? {
+  if words.size < 4 or words[2] != "of" { return none }
+  place = try place_named(words[0])
+  weekday = try weekday_named(words[1])
+  if words.size == 4 {
+    return Placed { place, weekday, month: try month_named(words[3]) }
+  }
+
+  if words.size == 5 and words[3] == "the" and words[4] == "month" {
+    Placed { place, weekday, month: none }
+  } else {
+    none
+  }
+}
+
+pub spec fn pattern_given(words: [[u8]]) -> Pattern? {
+  if words.size == 1 { return :weekly(try weekday_named(words[0])) }
+  if words.size == 2 {
+    month = try month_named(words[0])
+    day = try words[1].parse_digits(10)
+    longest = if month == 2 { 29 } else { time.month_length(1, month) }
+    return if words[1].size <= 2 and 1 <= day <= longest { :yearly(month, day) } else { none }
+  }
+
+  if words.size > 2 and words[0] == "day" and words[1] == "after" {
+    :day_after(try placed_given(words[2..]))
+  } else {
+    :placed(try placed_given(words))
+  }
+}
+
+// The date that the words end with, if the keyword comes just before it.
+pub spec fn limit_given(words: [[u8]], keyword: [u8]) -> Date? {
+  if words.size >= 2 and words[words.size - 2] == keyword {
+    time.parsed_date(words[words.size - 1])
+  } else {
+    none
+  }
+}
+
+pub spec fn recurrence_given(words: [[u8]]) -> Recurrence? {
+  until = limit_given(words, "until")
+  start = if until is none { words } else { words[..words.size - 2] }
+  from = limit_given(start, "from")
+  form = if from is none { start } else { start[..start.size - 2] }
+  if from is some(first) and until is some(last) and first > last { return none }
+  is_observed = form.size == 3 and form[2] == "observed"
+  pattern = try pattern_given(if is_observed { form[..2] } else { form })
+  Recurrence { pattern, is_observed, from, until }
+}
+
 // The days that are given by the words after `holiday` or `meeting`.
 pub spec fn days_given(words: [[u8]]) -> Days? {
-  if words.size >= 1 and time.parsed_date(words[0]) is some(date) { :dated(date) } else { none }
+  if words.size == 0 { return none }
+  if words[0] != "every" { return :dated(try time.parsed_date(words[0])) }
+  :recurring(try recurrence_given(words[1..].join(" ").cut(':').0.word_list()))
+}
+
+// The name among those words, which follows a date or else the first colon.
+pub spec fn name_given(words: [[u8]]) -> [u8] {
+  if words.size == 0 { return [] }
+  rest = words[1..].join(" ")
+  if words[0] == "every" { (rest.cut(':').1 else []).trim() } else { rest }
 }
 
 pub spec fn days_on(line: [u8], keyword: [u8]) -> Days? {
@@ -89,7 +181,7 @@ pub spec fn is_in_quotes(name: [u8]) -> Bool {
 // True for a holiday or a meeting whose name has a digit, and isn't in quotes.
 pub spec fn may_hide_a_day(line: [u8]) -> Bool {
   if days_on(line, "holiday") is none and days_on(line, "meeting") is none { return false }
-  name = trimmed(line).word_list()[2..].join(" ")
+  name = name_given(trimmed(line).word_list()[1..])
   name.any(byte => '0' <= byte <= '9') and not is_in_quotes(name)
 }
 

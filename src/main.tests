@@ -375,6 +375,62 @@ test "an empty or missing file is refused" with scenarios {
   })
 }
 
+test "a month is checked with recurring holidays and meetings" with scenarios {
+  office = """
+    body City Council
+    notice 3
+    holiday every fourth Thursday of November: Thanksgiving Day
+    holiday every day after fourth Thursday of November: Day after Thanksgiving
+    meeting every first Tuesday of the month: Regular session
+    complete 2030
+    body Water Board
+    notice 3
+    meeting every first Tuesday of December
+    """
+  expected = """
+    {search_prompt}
+    December 2030 has 2 meetings.
+
+    City Council meets Tue 2030-12-03: Regular session
+      Post by Tue 2030-11-26 (3 business days ahead)
+      Skipped Tue 2030-12-03  meeting day
+      Skipped Sun 2030-12-01  weekend
+      Skipped Sat 2030-11-30  weekend
+      Skipped Fri 2030-11-29  holiday: Day after Thanksgiving
+      Skipped Thu 2030-11-28  holiday: Thanksgiving Day
+
+    Water Board meets Tue 2030-12-03
+      Post by Thu 2030-11-28 (3 business days ahead)
+      Skipped Tue 2030-12-03  meeting day
+      Skipped Sun 2030-12-01  weekend
+      Skipped Sat 2030-11-30  weekend
+      Warning: this body's holidays for 2030 are not marked complete
+
+    {search_prompt}
+
+    """
+  with_file(office, () => { expect session("2030-12\n") == expected })
+}
+
+test "a file with a mistake in a recurring line gives no deadlines at all" with scenarios {
+  (details, message) = each(
+    (
+      "meeting every second Tuesday of the month and fourth Tuesday of the month",
+      "line 3: expected days like every July 4, every Monday or every last Monday of May, "
+        + "and a colon before any name",
+    ),
+    (
+      "holiday every July 4 observed: Independence Day\n"
+        + "holiday every December 24: Closed through Dec 28",
+      "line 4: {unquoted_digit}",
+    ),
+    ("holiday every February 29\nholiday every April 31", "line 4: no year has that day"),
+  )
+  with_file("body City Council\nnotice 3\n{details}\n", () => {
+    expect run_command("county", input: "2027-08\n") == refusal(message)
+  })
+}
+
 // The rest of this file is a model of a whole session, which uses none of the program's logic. It
 // numbers the days from a Monday, as drawn_offices does.
 const model_weekdays: [Str; 7] = ["Mon", "Tue", "Wed", "Thu", "Fri", "Sat", "Sun"]

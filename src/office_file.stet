@@ -4,6 +4,7 @@
 //     body City Council
 //     notice 3
 //     holiday 2027-01-18 Martin Luther King Jr. Day
+//     holiday every July 4 observed: Independence Day
 //     meeting 2027-01-19 Regular session
 //     complete 2027
 import time { Date, Year }
@@ -13,6 +14,7 @@ import ./file_meaning as meaning
 import ./holidays { Holidays }
 import ./look_alikes
 import ./recurrence { Days }
+import ./recurring_lines
 import ./stray_dates
 
 pub table Problem | message: Str {
@@ -28,6 +30,12 @@ pub table Problem | message: Str {
   bad_date        | "expected a real date, written like 2027-01-18"
   bad_year        | "expected one year of four digits, and nothing after it"
   second_date     | "each date needs a line of its own"
+  no_such_day     | "no year has that day"
+  bad_observed    | "only a holiday's month and day can be observed"
+  until_too_early | "the until date is earlier than the from date"
+  bad_recurrence
+    | "expected days like every July 4, every Monday or every last Monday of May, "
+      + "and a colon before any name"
   unquoted_digit
     | "the name has a digit and isn't in double quotes: "
       + "give each day its own line, or put the name in quotes"
@@ -62,15 +70,22 @@ fn parse_name(written: Str) -> Text {
   written
 }
 
-// Reads a date, and the name that may follow it.
+// Reads a date or a recurrence, and the name that may follow it.
 fn parse_named_days(words: [Str]) -> (Days, Text) {
   claim if succeeds {
     meaning.days_given(words.map(word => word.bytes)) == result.0
   }
 
   [first, ..] = words else fail Problem.bad_date
+  rest = words[1..].join(" ")
+  if first == "every" {
+    (wording, name) = rest.cut(':')
+    recurrence = recurring_lines.parse(wording.words().list())
+    return (:recurring(recurrence), parse_name((name else "").trim()))
+  }
+
   date = Date.parse(first) else fail Problem.bad_date
-  (:dated(date), parse_name(words[1..].join(" ")))
+  (:dated(date), parse_name(rest))
 }
 
 spec fn says_detail(line: [u8], detail: Detail) -> Bool {
@@ -123,6 +138,7 @@ fn parse_line(bytes: [u8]) -> Entry? {
     }
     "meeting" => {
       (days, title) = parse_named_days(words[1..])
+      if days is :recurring(recurrence) and recurrence.is_observed { fail Problem.bad_observed }
       :detail(:meeting(MeetingLine { days, title }))
     }
     "complete" => {

@@ -112,6 +112,42 @@ test "a body's meetings are read, with or without a title" {
   expect mistake("body A\nnotice 1\nmeeting 2027-01-05 and 2027-01-19") == (3, :unquoted_digit)
 }
 
+test "a recurring line's name follows the first colon, and is read like a dated line's" {
+  (written, name) = each(
+    ("", ""),
+    (":", ""),
+    (":Eve", "Eve"),
+    (" :  Winter \t closure", "Winter closure"),
+    (": Closed: snow", "Closed: snow"),
+    (": observed", "observed"),
+    (": “Open 9:00 until 2027-01-01”", "Open 9:00 until 2027-01-01"),
+    (": \"\"", ""),
+  )
+  line = "every December 24{written}"
+  body = parse("body A\nnotice 1\nholiday {line}\nmeeting {line}")[0]
+  expect body.holidays.get(date("2027-12-24")) == name
+  expect body.meetings.map(meeting => copy meeting.title) == [name]
+  expect body.complete_years.is_empty()
+}
+
+test "a mistake in a recurring line is reported with its line" {
+  top = "body A\nnotice 1\n{each("holiday", "meeting")}"
+  expect mistake("{top} every") == (3, :bad_recurrence)
+  expect mistake("{top} every : Monday") == (3, :bad_recurrence)
+  expect mistake("{top} every Monday Budget") == (3, :bad_recurrence)
+  expect mistake("{top} every second Tuesday of the month and fourth Tuesday of the month")
+    == (3, :bad_recurrence)
+  expect mistake("{top} Every Monday") == (3, :bad_date)
+  expect mistake("{top} every April 31") == (3, :no_such_day)
+  expect mistake("{top} every Monday from 2027-03-02 until 2027-03-01") == (3, :until_too_early)
+  expect mistake("{top} every Monday: Budget until 2027-06-28") == (3, :unquoted_digit)
+  expect mistake("{top} every December 24: Closed through Dec 28") == (3, :unquoted_digit)
+}
+
+test "a meeting can't be observed" {
+  expect mistake("body A\nnotice 1\nmeeting every July 4 observed") == (3, :bad_observed)
+}
+
 test "a complete line may be anywhere among its body's lines, and may be repeated" {
   contents = """
     body A
