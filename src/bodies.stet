@@ -16,6 +16,7 @@ pub data Body {
   requirement: Requirement,
   holidays: Holidays = Holidays(),
   meetings: List<MeetingLine> = [],
+  cancelled: Set<Date> = Set(),       // No recurring line gives a meeting on these days.
   complete_years: Set<Year> = Set(),  // The office says that these years' holidays are all entered.
 }
 
@@ -47,7 +48,9 @@ pub spec fn Body.holds(self, meeting: Meeting) -> Bool {
   @meetings.any(line => line.title == meeting.title and @meets_on(line, meeting.date))
 }
 
-spec fn Body.meets_on(self, line: MeetingLine, date: Date) -> Bool { line.days.gives(date) }
+spec fn Body.meets_on(self, line: MeetingLine, date: Date) -> Bool {
+  line.days.gives(date) and (line.days is :dated(_) or not @cancelled.has(date))
+}
 
 // The dated lines that would be typed in place of one line, for the days of a month before `end`.
 spec fn Body.typed_for(self, line: MeetingLine, month: YearMonth, end: Int) -> [Meeting] {
@@ -74,7 +77,9 @@ pub fn Body.meetings_in(self, month: YearMonth) -> List<Meeting> {
         meetings.push(Meeting { date, title: line.title })
       }
       :recurring(recurrence) => for day in 1..32 {
-        if Date.of(month.year, month.month, day) is some(date) and recurrence.falls_on(date) {
+        if Date.of(month.year, month.month, day) is some(date)
+            and recurrence.falls_on(date)
+            and not @cancelled.has(date) {
           meetings.push(Meeting { date, title: line.title })
         }
       }

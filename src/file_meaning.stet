@@ -146,6 +146,15 @@ pub spec fn days_on(line: [u8], keyword: [u8]) -> Days? {
   }
 }
 
+pub spec fn cancel_on(line: [u8]) -> Date? {
+  words = trimmed(line).word_list()
+  if not is_ignored(line) and words.size == 2 and words[0] == "cancel" {
+    time.parsed_date(words[1])
+  } else {
+    none
+  }
+}
+
 pub spec fn complete_year_on(line: [u8]) -> Int? {
   words = trimmed(line).word_list()
   if is_ignored(line) or words.size != 2 or words[0] != "complete" { return none }
@@ -158,6 +167,7 @@ pub spec fn complete_year_on(line: [u8]) -> Int? {
 
 pub spec fn is_detail(line: [u8]) -> Bool {
   notice_on(line) is not none
+    or cancel_on(line) is not none
     or complete_year_on(line) is not none
     or days_on(line, "holiday") is not none
     or days_on(line, "meeting") is not none
@@ -212,17 +222,28 @@ pub spec fn is_holiday_in(section: [[u8]], date: Date) -> Bool {
   days_in(section, "holiday").any(days => days.gives(date) or days.adds(date))
 }
 
+pub spec fn cancels_in(section: [[u8]]) -> [Date] { section.filter_map(line => cancel_on(line)) }
+
 pub spec fn complete_years_in(section: [[u8]]) -> [Int] {
   section.filter_map(line => complete_year_on(line))
 }
 
-// True if the body has the section's one requirement, its holidays, its meetings and its complete
-// years, and no others.
+// True if the body has the section's one requirement, its holidays, its meetings, its cancelled
+// days and its complete years, and no others.
 pub spec fn is_read_from(body: Body, section: [[u8]]) -> Bool {
   notices_in(section) == [Int(body.requirement)]
     and (every date: Date { body.holidays.has(date) == is_holiday_in(section, date) })
     and body.meetings.map(line => line.days) == days_in(section, "meeting")
+    and (every date: Date { body.cancelled.has(date) == cancels_in(section).has(date) })
     and (every year: Year {
       body.complete_years.has(year) == complete_years_in(section).has(year)
     })
+}
+
+pub spec fn has_no_idle_cancel(body: Body) -> Bool {
+  every date: Date {
+    if body.cancelled.has(date) {
+      body.meetings.any(line => line.days is :recurring(_) and line.days.gives(date))
+    }
+  }
 }

@@ -431,6 +431,76 @@ test "a file with a mistake in a recurring line gives no deadlines at all" with 
   })
 }
 
+test "a cancelled meeting is left out, and a dated one on that day stays" with scenarios {
+  office = """
+    body Budget Committee
+    notice 2
+    cancel 2027-03-15
+    meeting 2027-03-22 Hearing
+    meeting every Monday from 2027-03-08 until 2027-03-22: Workshop
+    meeting 2027-03-15 Special session
+    holiday every Friday: Offices closed
+    holiday every second Monday of March: County Day
+    complete 2027
+    """
+  expected = """
+    {search_prompt}
+    March 2027 has 4 meetings.
+
+    Budget Committee meets Mon 2027-03-08: Workshop
+      Post by Wed 2027-03-03 (2 business days ahead)
+      Skipped Mon 2027-03-08  meeting day
+      Skipped Sun 2027-03-07  weekend
+      Skipped Sat 2027-03-06  weekend
+      Skipped Fri 2027-03-05  holiday: Offices closed
+
+    Budget Committee meets Mon 2027-03-15: Special session
+      Post by Wed 2027-03-10 (2 business days ahead)
+      Skipped Mon 2027-03-15  meeting day
+      Skipped Sun 2027-03-14  weekend
+      Skipped Sat 2027-03-13  weekend
+      Skipped Fri 2027-03-12  holiday: Offices closed
+
+    Budget Committee meets Mon 2027-03-22: Hearing
+      Post by Wed 2027-03-17 (2 business days ahead)
+      Skipped Mon 2027-03-22  meeting day
+      Skipped Sun 2027-03-21  weekend
+      Skipped Sat 2027-03-20  weekend
+      Skipped Fri 2027-03-19  holiday: Offices closed
+
+    Budget Committee meets Mon 2027-03-22: Workshop
+      Post by Wed 2027-03-17 (2 business days ahead)
+      Skipped Mon 2027-03-22  meeting day
+      Skipped Sun 2027-03-21  weekend
+      Skipped Sat 2027-03-20  weekend
+      Skipped Fri 2027-03-19  holiday: Offices closed
+
+    {search_prompt}
+    April 2027 has 0 meetings.
+
+    {search_prompt}
+
+    """
+  with_file(office, () => { expect session("2027-03\n2027-04\n") == expected })
+}
+
+test "a file that cancels no recurring meeting gives no deadlines at all" with scenarios {
+  office = """
+    body City Council
+    notice 3
+    cancel 2027-08-17
+    meeting every second Tuesday of the month
+    meeting 2027-08-17 Special session
+    body Water Board
+    notice 2
+    meeting every Tuesday
+    """
+  with_file(office, () => {
+    expect run_command("county", input: "2027-08\n")
+      == refusal("line 3: the body has no recurring meeting on that day")
+  })
+}
+
 // The rest of this file is a model of a whole session, which uses none of the program's logic. It
 // numbers the days from a Monday, as drawn_offices does.
 const model_weekdays: [Str; 7] = ["Mon", "Tue", "Wed", "Thu", "Fri", "Sat", "Sun"]

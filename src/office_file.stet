@@ -6,6 +6,8 @@
 //     holiday 2027-01-18 Martin Luther King Jr. Day
 //     holiday every July 4 observed: Independence Day
 //     meeting 2027-01-19 Regular session
+//     meeting every second Tuesday of the month
+//     cancel 2027-08-10
 //     complete 2027
 import time { Date, Year }
 import unicode
@@ -20,7 +22,7 @@ import ./stray_dates
 pub table Problem | message: Str {
   not_utf8        | "the line isn't UTF-8"
   control_char    | "the line has a control character"
-  unknown_word    | "a line has to begin with body, notice, holiday, meeting, complete or #"
+  unknown_word    | "a line has to begin with body, notice, holiday, meeting, cancel, complete or #"
   before_any_body | "there has to be a body line above this one"
   no_name         | "the body has no name"
   repeated_name   | "another body has this name"
@@ -33,6 +35,8 @@ pub table Problem | message: Str {
   no_such_day     | "no year has that day"
   bad_observed    | "only a holiday's month and day can be observed"
   until_too_early | "the until date is earlier than the from date"
+  bad_cancel      | "expected a real date, written like 2027-01-18, and nothing after it"
+  idle_cancel     | "the body has no recurring meeting on that day"
   bad_recurrence
     | "expected days like every July 4, every Monday or every last Monday of May, "
       + "and a colon before any name"
@@ -45,7 +49,13 @@ pub data Mistake { line_number: Int, problem: Problem }
 
 // What one line says.
 type Entry = body(Text) | detail(Detail)
-type Detail = notice(Requirement) | holiday(Days, Text) | meeting(MeetingLine) | complete(Year)
+
+type Detail =
+  | notice(Requirement)
+  | holiday(Days, Text)
+  | meeting(MeetingLine)
+  | cancel(Date)
+  | complete(Year)
 
 // A body whose lines are still being read.
 type Draft {
@@ -54,6 +64,7 @@ type Draft {
   requirement: Requirement? = none,
   holidays: Holidays = Holidays(),
   meetings: List<MeetingLine> = [],
+  cancels: Map<Date, Int> = Map(),  // The number of the first line that cancels each day.
   complete_years: Set<Year> = Set(),
 }
 
@@ -89,17 +100,12 @@ fn parse_named_days(words: [Str]) -> (Days, Text) {
 }
 
 spec fn says_detail(line: [u8], detail: Detail) -> Bool {
-  notice = meaning.notice_on(line)
-  holiday = meaning.days_on(line, "holiday")
-  meeting = meaning.days_on(line, "meeting")
-  year = meaning.complete_year_on(line)
-  match detail {
-    :notice(given) => notice == Int(given) and holiday is none and meeting is none and year is none
-    :holiday(days, _) => notice is none and holiday == days and meeting is none and year is none
-    :meeting(held) => notice is none and holiday is none and meeting == held.days and year is none
-    :complete(given) =>
-      notice is none and holiday is none and meeting is none and year == Int(given)
-  }
+  meaning.notice_on(line) == (if detail is :notice(days) { Int(days) } else { none })
+    and meaning.days_on(line, "holiday") == (if detail is :holiday(days, _) { days } else { none })
+    and meaning.days_on(line, "meeting")
+      == (if detail is :meeting(held) { held.days } else { none })
+    and meaning.cancel_on(line) == (if detail is :cancel(date) { date } else { none })
+    and meaning.complete_year_on(line) == (if detail is :complete(year) { Int(year) } else { none })
 }
 
 // Returns none for a blank line or a comment.
@@ -141,6 +147,10 @@ fn parse_line(bytes: [u8]) -> Entry? {
       if days is :recurring(recurrence) and recurrence.is_observed { fail Problem.bad_observed }
       :detail(:meeting(MeetingLine { days, title }))
     }
+    "cancel" => {
+      [_, written] = words else fail Problem.bad_cancel
+      :detail(:cancel(Date.parse(written) else fail Problem.bad_cancel))
+    }
     "complete" => {
       [_, digits] = words else fail Problem.bad_year
       if digits.size != 4 { fail Problem.bad_year }
@@ -156,12 +166,13 @@ spec fn Draft.is_read_from(self, section: [[u8]]) -> Bool {
   meaning.notices_in(section) == (if @requirement is some(days) { [Int(days)] } else { [] })
     and (every date: Date { @holidays.has(date) == meaning.is_holiday_in(section, date) })
     and @meetings.map(line => line.days) == meaning.days_in(section, "meeting")
+    and (every date: Date { @cancels.has(date) == meaning.cancels_in(section).has(date) })
     and (every year: Year {
       @complete_years.has(year) == meaning.complete_years_in(section).has(year)
     })
 }
 
-fn Draft.add(edit self, detail: Detail) {
+fn Draft.add(edit self, detail: Detail, line_number: Int) {
   match detail {
     :notice(days) => {
       if @requirement is not none { fail Problem.repeated_notice }
@@ -169,17 +180,30 @@ fn Draft.add(edit self, detail: Detail) {
     }
     :holiday(days, name) => @holidays.add(days, name)
     :meeting(meeting) => @meetings.push(meeting)
+    :cancel(date) => if not @cancels.has(date) { @cancels[date] = line_number }
     :complete(year) => _ = @complete_years.add(year)
   }
 }
 
 fn Draft.finish(self) -> Body {
   requirement = @requirement else fail Mistake { line_number: @line_number, problem: :no_notice }
+
+  // A cancel with the wrong date would leave the meeting that it was meant for in the list.
+  var cancelled = Set<Date>()
+  for date, line_number in @cancels {
+    if not @meetings.any(line => line.days is :recurring(days) and days.falls_on(date)) {
+      fail Mistake { line_number, problem: :idle_cancel }
+    }
+
+    _ = cancelled.add(date)
+  }
+
   Body {
     name: @name,
     requirement,
     holidays: @holidays,
     meetings: @meetings,
+    cancelled,
     complete_years: @complete_years,
   }
 }
@@ -202,6 +226,11 @@ pub fn parse(contents: [u8]) -> List<Body> {
   claim if succeeds {
     result.size == meaning.sections(lines).size
       and every index, body in result { meaning.is_read_from(body, meaning.sections(lines)[index]) }
+  }
+
+  // Each cancel removes a meeting.
+  claim if succeeds {
+    every body in result { meaning.has_no_idle_cancel(body) }
   }
 
   // Each has the name on its own body line, so the clerk can't get another's days under that name.
@@ -248,7 +277,7 @@ pub fn parse(contents: [u8]) -> List<Body> {
           prove meaning.days_in(section + [line], "holiday")
             == meaning.days_in(section, "holiday")
               + if detail is :holiday(days, _) { [days] } else { [] }
-          draft.add(detail)
+          draft.add(detail, line_number)
           prove draft.is_read_from(section + [line])
         }
       }

@@ -148,6 +148,30 @@ test "a meeting can't be observed" {
   expect mistake("body A\nnotice 1\nmeeting every July 4 observed") == (3, :bad_observed)
 }
 
+test "a cancel line may be anywhere among its body's lines, and may be repeated" {
+  cancel = "cancel 2027-08-10"
+  mondays = "body B\nnotice 1\nmeeting every Monday"
+  bodies = parse("body A\n{cancel}\nmeeting every Tuesday\n{cancel}\nnotice 1\n{mondays}")
+  expect bodies.map(body => body.cancelled.keys()) == [[date("2027-08-10")], []]
+  expect mistake("{cancel}\nbody A\nnotice 1\nmeeting every Tuesday") == (1, :before_any_body)
+}
+
+test "a cancel line has one date, and nothing else" {
+  rest = each("", "2027-02-30", "2027-08-10 Budget", "2027-08-10 2027-08-17", "every Tuesday")
+  expect mistake("body A\nnotice 1\nmeeting every Tuesday\ncancel {rest}") == (4, :bad_cancel)
+}
+
+test "a cancel that removes no meeting is refused at the first such line" {
+  other = each(
+    "meeting 2027-08-10",
+    "holiday every Tuesday",
+    "meeting every Tuesday until 2027-08-09",
+    "body B\nnotice 1\nmeeting every Tuesday",
+  )
+  cancels = ["09", "10", "04", "10"].map(day => "cancel 2027-08-{day}\n").join("")
+  expect mistake("body A\nnotice 1\nmeeting every Monday\n{cancels}{other}") == (5, :idle_cancel)
+}
+
 test "a complete line may be anywhere among its body's lines, and may be repeated" {
   contents = """
     body A

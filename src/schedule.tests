@@ -72,6 +72,14 @@ test "a recurring meeting's ties are settled by its line's place, and then by it
     == ["2027-03-08 Monday", "2027-03-07 Dated", "2027-03-06 Saturday", "2027-03-08 Monday"]
 }
 
+test "a cancel removes every recurring meeting of its day, and no dated one" {
+  day = date("2027-03-08")
+  meetings: List<MeetingLine> = [weekly(1, "A"), MeetingLine { days: :dated(day) }, weekly(1, "B")]
+  notices = check([Body { ..board(1, []), meetings, cancelled: Set.of([day]) }], march)
+  expect notices.map(notice => "{notice.meeting.date.day}{notice.meeting.title}")
+    == ["1A", "1B", "8", "15A", "15B", "22A", "22B", "29A", "29B"]
+}
+
 test "a meeting that recurs on the day after belongs to the month in which it's held" {
   last_sunday = Placed { place: :last, weekday: 7, month: none }
   line = MeetingLine { days: :recurring(Recurrence { pattern: :day_after(last_sunday) }) }
