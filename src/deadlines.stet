@@ -1,6 +1,7 @@
 // Counts business days backward from a meeting, to the last day on which its notice can be posted.
 import time { Date }
 import ./bodies { Body }
+import ./holidays { Holiday }
 
 pub type Reason = meeting_day | weekend | holiday(Text)
 pub data Skipped { date: Date, reason: Reason }
@@ -188,5 +189,13 @@ pub proof fn stricter_is_never_later(before: Body, after: Body, meeting: Date) {
 
   claim if deadline(after, meeting) is some(stricter) {
     deadline(before, meeting) is some(looser) and stricter.date <= looser.date
+  }
+}
+
+// A day that a count passes is skipped as a holiday just if its year's list has it, by that name.
+pub proof fn list_agrees_with_count(body: Body, meeting: Date, date: Date, name: Text) {
+  claim if deadline(body, meeting) is some(due) and due.date <= date < meeting {
+    due.skipped.has(Skipped { date, reason: :holiday(name) })
+      == body.holidays.in_year(date.year).has(Holiday { date, name })
   }
 }

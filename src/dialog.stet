@@ -1,6 +1,6 @@
-// The conversation with the clerk: find a body, pick it, and give the date of its meeting. Or
-// give a month, to check all of its meetings.
-import time { Date, YearMonth }
+// The conversation with the clerk: find a body, pick it, and give the date of its meeting, or a
+// year whose holidays to list. Or give a month, to check all of its meetings.
+import time { Date, Year, YearMonth }
 import unicode
 import extra/fuzzy
 import ./bodies { Body, Meeting }
@@ -70,6 +70,24 @@ fn give_deadline(bodies: [Body], picked: Size, typed: Str) -> Reply {
   }
 }
 
+spec fn year_asked_for(typed: [u8]) -> Year? {
+  words = typed.word_list()
+  if words.size != 2 or words[0] != "holidays" or words[1].size != 4 { return none }
+  Year.of(try words[1].parse_digits(10))
+}
+
+// Reads a line such as "holidays 2027".
+fn parse_holidays_year(typed: Str) -> Year? {
+  claim result == year_asked_for(typed)
+
+  ["holidays", digits] = typed.words().list() else return none
+  if digits.size == 4 { Year.of(try digits.parse_digits(10)) } else { none }
+}
+
+fn list_holidays(body: Body, year: Year) -> Reply {
+  Reply { lines: report.year_lines(body, year, body.holidays.in_year(year)) + [""], next: :search }
+}
+
 fn check_month(bodies: [Body], month: YearMonth) -> Reply {
   Reply { lines: report.month_lines(bodies, month, schedule.check(bodies, month)), next: :search }
 }
@@ -118,9 +136,19 @@ pub fn Question.answer(self, bodies: [Body], line: Str) -> Reply? {
         ) + [""]
   }
 
+  // A year gets the list of the body that was picked, for that year.
+  claim if self is :meeting_date(picked) and year_asked_for(unicode.trim(line)) is some(year) {
+    picked < bodies.size
+      and result is some(reply)
+      and reply.next == :search
+      and reply.lines.map(each => each.bytes)
+        == wording.year_answer(bodies[picked], year, bodies[picked].holidays.in_year(year)) + [""]
+  }
+
   // Anything else that's typed for a date gets no deadline, only a complaint or a way back.
   claim if self is :meeting_date(_)
       and Date.parse(unicode.trim(line)) is none
+      and year_asked_for(unicode.trim(line)) is none
       and result is some(reply) {
     reply.lines.is_empty()
       or reply.next == self and reply.lines.map(each => each.bytes) == [wording.not_a_date()]
@@ -141,6 +169,9 @@ pub fn Question.answer(self, bodies: [Body], line: Str) -> Reply? {
     :pick(matches) if is_number(typed) => pick(matches, typed)
     :search | :pick(_) if YearMonth.parse(typed) is some(month) => check_month(bodies, month)
     :search | :pick(_) => search(bodies, typed)
-    :meeting_date(picked) => give_deadline(bodies, picked, typed)
+    :meeting_date(picked) => match parse_holidays_year(typed) {
+      some(year) => list_holidays(bodies[picked], year)
+      none => give_deadline(bodies, picked, typed)
+    }
   }
 }

@@ -1,5 +1,5 @@
 // One body's holidays, whether dated or recurring.
-import time { Date }
+import time { Date, Year }
 import ./recurrence { Days, Recurrence }
 
 // Dated lines with no recurring one between them share a Map, so that a count needn't look at each.
@@ -8,6 +8,8 @@ type Group = dated(Map<Date, Text>) | recurring(Recurrence, Text)
 
 // The groups are in the file's order, which is the order of a day's names.
 pub type Holidays { groups: List<Group> = [] }
+
+pub data Holiday { date: Date, name: Text }
 
 pub spec fn joined(above: [u8], below: [u8]) -> [u8] {
   if above.size == 0 or below.size == 0 { above + below } else { above + "; " + below }
@@ -108,4 +110,21 @@ pub fn Holidays.get(self, date: Date) -> Text? {
   }
 
   if is_holiday { names } else { none }
+}
+
+pub fn Holidays.in_year(self, year: Year) -> List<Holiday> {
+  // Each of the year's holidays is listed once, earliest first, with its names.
+  claim every date: Date {
+    result.any(holiday => holiday.date == date) == (date.year == year and @has(date))
+  }
+
+  claim every i in 1..result.size { result[i - 1].date < result[i].date }
+  claim every holiday in result { holiday.name == @name_on(holiday.date) }
+
+  var listed = List<Holiday>()
+  for date in Date { year, month: 1, day: 1 }.through(Date { year, month: 12, day: 31 }) {
+    if @get(date) is some(name) { listed.push(Holiday { date, name }) }
+  }
+
+  listed
 }

@@ -22,3 +22,14 @@ test "a holiday with no name has none when it's observed" {
   holidays.add(christmas, "")
   expect holidays.get(date("2027-12-24")) == ""
 }
+
+test "a year's list runs from its first day to its last, at either end of the calendar too" {
+  year = each(0, 2027, 9999)
+  var holidays = Holidays()
+  holidays.add(:recurring(Recurrence { pattern: :yearly(12, 31) }), "Last")
+  holidays.add(:recurring(Recurrence { pattern: :yearly(1, 1) }), "First")
+  expect holidays.in_year(year) == [
+    Holiday { date: Date { year, month: 1, day: 1 }, name: "First" },
+    Holiday { date: Date { year, month: 12, day: 31 }, name: "Last" },
+  ]
+}

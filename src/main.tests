@@ -501,6 +501,115 @@ test "a file that cancels no recurring meeting gives no deadlines at all" with s
   })
 }
 
+// What's printed from a search that finds one body, up to the question about its date.
+fn picking(name: Str) -> Text {
+  "{search_prompt}\n  1. {name}\n{pick_prompt}\nMeeting date for {name} (YYYY-MM-DD):"
+}
+
+test "a year's list has the holidays that a count skips, dated or recurring" with scenarios {
+  office = """
+    body Water Board
+    notice 2
+    holiday every January 1 observed from 2028-01-01: New Year's Day
+    holiday every December 24: Christmas Eve
+    holiday every December 25 observed: Christmas Day
+    holiday every July 4 observed: "4th of July"
+    holiday every last Monday of May
+    holiday every February 29: Leap Day
+    holiday 2027-03-12 Fair Day
+    complete 2028
+    """
+  expected = """
+    {picking("Water Board")}
+    Water Board has 7 holidays in 2027.
+      Fri 2027-03-12  Fair Day
+      Mon 2027-05-31
+      Sun 2027-07-04  4th of July
+      Mon 2027-07-05  4th of July (observed)
+      Fri 2027-12-24  Christmas Eve; Christmas Day (observed)
+      Sat 2027-12-25  Christmas Day
+      Fri 2027-12-31  New Year's Day (observed)
+      Warning: this body's holidays for 2027 are not marked complete
+
+    {picking("Water Board")}
+    Water Board meets Tue 2028-01-04
+      Post by Thu 2027-12-30 (2 business days ahead)
+      Skipped Tue 2028-01-04  meeting day
+      Skipped Sun 2028-01-02  weekend
+      Skipped Sat 2028-01-01  holiday: New Year's Day
+      Skipped Fri 2027-12-31  holiday: New Year's Day (observed)
+      Warning: this body's holidays for 2027 are not marked complete
+
+    {search_prompt}
+
+    """
+  with_file(office, () => {
+    expect session("water\n1\nholidays 2027\nwater\n1\n2028-01-04\n") == expected
+  })
+}
+
+test "a month may have no meetings or two from one line, and a year one holiday or none"
+    with scenarios {
+  office = """
+    body Park Board
+    notice 1
+    holiday every February 29 until 2028-02-29: Leap Day
+    meeting every day after last Sunday of the month
+    complete 2028
+    """
+  expected = """
+    {search_prompt}
+    October 2027 has 0 meetings.
+
+    {search_prompt}
+    November 2027 has 2 meetings.
+
+    Park Board meets Mon 2027-11-01
+      Post by Fri 2027-10-29 (1 business day ahead)
+      Skipped Mon 2027-11-01  meeting day
+      Skipped Sun 2027-10-31  weekend
+      Skipped Sat 2027-10-30  weekend
+      Warning: this body's holidays for 2027 are not marked complete
+
+    Park Board meets Mon 2027-11-29
+      Post by Fri 2027-11-26 (1 business day ahead)
+      Skipped Mon 2027-11-29  meeting day
+      Skipped Sun 2027-11-28  weekend
+      Skipped Sat 2027-11-27  weekend
+      Warning: this body's holidays for 2027 are not marked complete
+
+    {picking("Park Board")}
+    Park Board has 1 holiday in 2028.
+      Tue 2028-02-29  Leap Day
+
+    {picking("Park Board")}
+    Park Board has 0 holidays in 2032.
+      Warning: this body's holidays for 2032 are not marked complete
+
+    {search_prompt}
+
+    """
+  with_file(office, () => {
+    expect session("2027-10\n2027-11\npark\n1\nholidays 2028\npark\n1\nholidays 2032\n") == expected
+  })
+}
+
+test "a year's list needs exactly four digits, or it gets the complaint about a date"
+    with scenarios {
+  year = each("", " 27", " 02027", " +027", " 20x7", " 2027 2028", " 2027-01", "2027")
+  with_file(county, () => {
+    expect session("city\n1\nholidays{year}\n holidays  2027\r\n")
+      == session("city\n1\nsoon\nholidays 2027\n")
+  })
+}
+
+test "a year's list is only given where a date is asked for" with scenarios {
+  with_file(county, () => {
+    expect session("holidays 2027\n") == session("zoo\n")
+    expect session("city\nholidays 2027\n") == session("city\nzoo\n")
+  })
+}
+
 // The rest of this file is a model of a whole session, which uses none of the program's logic. It
 // numbers the days from a Monday, as drawn_offices does.
 const model_weekdays: [Str; 7] = ["Mon", "Tue", "Wed", "Thu", "Fri", "Sat", "Sun"]

@@ -1,7 +1,8 @@
-// Puts deadlines into words. Each function returns whole lines.
-import time { Date, YearMonth }
+// Puts deadlines and holidays into words. Each function returns whole lines.
+import time { Date, Year, YearMonth }
 import ./bodies { Body, Meeting }
 import ./deadlines { Deadline, Reason }
+import ./holidays { Holiday }
 import ./schedule { Notice }
 import ./wording
 
@@ -19,6 +20,12 @@ fn reason_text(reason: Reason) -> Text {
     :weekend => "weekend"
     :holiday(name) => if name.is_empty() { "holiday" } else { "holiday: {name}" }
   }
+}
+
+fn warning(year: Int) -> Text {
+  claim result == wording.warning(year)
+
+  "  Warning: this body's holidays for {year} are not marked complete"
 }
 
 pub fn deadline_lines(body: Body, meeting: Meeting, deadline: Deadline?) -> List<Text> {
@@ -66,7 +73,7 @@ pub fn deadline_lines(body: Body, meeting: Meeting, deadline: Deadline?) -> List
   for at, year in years {
     invariant lines.map(line => line.bytes) == above + years[..at].map(wording.warning)
 
-    lines.push("  Warning: this body's holidays for {year} are not marked complete")
+    lines.push(warning(year))
   }
 
   prove every year in years { lines.map(line => line.bytes).has(wording.warning(year)) }
@@ -88,5 +95,19 @@ pub fn month_lines(bodies: [Body], month: YearMonth, notices: [Notice]) -> List<
     lines.push("")
   }
 
+  lines
+}
+
+pub fn year_lines(body: Body, year: Year, holidays: [Holiday]) -> List<Text> {
+  claim result.map(line => line.bytes) == wording.year_answer(body, year, holidays)
+
+  count = holidays.size.with_noun("holiday", "holidays")
+  var lines: List<Text> = ["{body.name} has {count} in {year}."]
+  for holiday in holidays {
+    name = if holiday.name.is_empty() { "" } else { "  {holiday.name}" }
+    lines.push("  {day_text(holiday.date)}{name}")
+  }
+
+  if not body.complete_years.has(year) { lines.push(warning(year)) }
   lines
 }

@@ -1,9 +1,10 @@
 // What an answer has to say, for claims alone. It shares nothing with report.stet, which builds the
 // real lines, so that a slip in either one is caught by the other.
-import time { Date, YearMonth }
+import time { Date, Year, YearMonth }
 import ./bodies { Body, Meeting }
 import ./deadlines { Deadline, Skipped }
 import ./dialog { Question }
+import ./holidays { Holiday }
 import ./schedule { Notice }
 
 pub spec fn day(date: Date) -> [u8] {
@@ -76,6 +77,20 @@ pub spec fn month_answer(bodies: [Body], month: YearMonth, notices: [Notice]) ->
     + if notices.size == 1 { " meeting" } else { " meetings" }
   ["{time.month_names[month.month - 1]} {month.year} has " + count + ".", ""]
     + notices.flat_map(notice => notice_answer(bodies, notice))
+}
+
+pub spec fn holiday_line(holiday: Holiday) -> [u8] {
+  start = "  " + day(holiday.date)
+  if holiday.name.is_empty() { start } else { start + "  {holiday.name}" }
+}
+
+// The lines that give a year's holidays.
+pub spec fn year_answer(body: Body, year: Year, holidays: [Holiday]) -> [[u8]] {
+  count = decimal_with_commas(holidays.size)
+    + if holidays.size == 1 { " holiday" } else { " holidays" }
+  ["{body.name} has " + count + " in {year}."]
+    + holidays.map(holiday_line)
+    + if body.complete_years.has(year) { [] } else { [warning(year)] }
 }
 
 pub spec fn not_a_date() -> [u8] {
