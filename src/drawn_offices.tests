@@ -6,7 +6,7 @@ import ./helpers { date, dated_holidays }
 // Days are numbered from Monday 2027-12-20. They're few, so that they often clash, and they cross
 // into a new month and year.
 pub type Day = Int where 0 <= it <= 20
-type NearbyYear = Int where 2026 <= it <= 2029
+pub type NearbyYear = Int where 2026 <= it <= 2029
 type FewDays = Int where 1 <= it <= 6
 
 pub fn day_date(day: Int) -> Date {

@@ -1,6 +1,8 @@
 // These tests run the real main on a simulated machine.
+import time
 import server/scenarios { CommandResult, becomes_true, run_command, start_command }
-import ./drawn_offices { Day, DrawnOffice, day_date, file_lines, meant_bodies }
+import ./drawn_offices { Day, DrawnOffice, NearbyYear, day_date, file_lines, meant_bodies }
+import ./drawn_recurrences { RecurringBody }
 import ./helpers { dated_meetings }
 
 const county = """
@@ -610,8 +612,30 @@ test "a year's list is only given where a date is asked for" with scenarios {
   })
 }
 
-// The rest of this file is a model of a whole session, which uses none of the program's logic. It
-// numbers the days from a Monday, as drawn_offices does.
+test "every answer is what it would be if the recurring days were typed as dated lines" (
+  council: RecurringBody,
+  board: RecurringBody,
+  month: time.Month,
+  day: Day,
+) with scenarios {
+  (written, typed) = council.both_ways("Council")
+  (written_below, typed_below) = board.both_ways("Board")
+  var input = "2027-12\n2028-01\n2027-{month.zero_pad(2)}\n2028-{month.zero_pad(2)}\n"
+  for name in ["council", "board"] {
+    for asked in ["holidays 2027", "holidays 2028", "{day_date(day)}"] {
+      input += "{name}\n1\n{asked}\n"
+    }
+  }
+
+  (recurring, dated) = (written + written_below, typed + typed_below)
+  files: [(Str, [u8]); 2] = [("county", recurring), ("typed", dated)]
+  scenarios.run(main, autostart: false, files: files, () => {
+    expect session(input) == run_command("typed", input: input).stdout
+  })
+}
+
+// The rest of this file is a model of a whole session, which uses none of the program's logic but
+// for looking up a dated holiday. It numbers the days from a Monday, as drawn_offices does.
 const model_weekdays: [Str; 7] = ["Mon", "Tue", "Wed", "Thu", "Fri", "Sat", "Sun"]
 
 fn model_day(day: Int) -> Text { "{model_weekdays[day.floor_mod(7)]} {day_date(day)}" }
@@ -664,6 +688,22 @@ fn model_month(bodies: [Body], month: ModelMonth) -> Text {
   "{month.title} has {answers.size} meeting{plural}.\n\n{answers.map(answer => copy answer.1).join("")}"
 }
 
+fn model_year(body: Body, year: Int) -> Text {
+  var lines = List<Text>()
+  for day in 0..=20 {  // No drawn office has a holiday on any other day.
+    name = body.holidays.get(day_date(day)) else continue
+    if day_date(day).year == year { lines.push("{"  {model_day(day)}  {name}".trim_end()}\n") }
+  }
+
+  plural = if lines.size == 1 { "" } else { "s" }
+  var text = "{body.name} has {lines.size} holiday{plural} in {year}.\n{lines.join("")}"
+  if not body.complete_years.any(marked => marked == year) {
+    text += "  Warning: this body's holidays for {year} are not marked complete\n"
+  }
+
+  "{text}\n"
+}
+
 // Each query has the positions of the drawn names that it matches, best first.
 table Query | typed: Str    | matches: Str {
   board     | "BOARD"       | "20"
@@ -681,6 +721,7 @@ type Errand =
   | browse(Query)
   | check(ModelMonth)
   | mistype_date(Query, Day)
+  | list_year(Query, NearbyYear)
 
 type Errands = List<Errand> where it.size <= 6
 
@@ -729,6 +770,11 @@ fn ModelClerk.give_date(edit self, day: Int) {
   @enter("{day_date(day)}", model_answer(@bodies[body], day, "").1, :search)
 }
 
+fn ModelClerk.give_year(edit self, year: Int) {
+  :meeting_date(body) = @question else return
+  @enter("holidays {year}", model_year(@bodies[body], year), :search)
+}
+
 fn ModelClerk.mistype_date(edit self) {
   if @question is not :meeting_date(_) { return }
   @enter("2027-12", "That isn't a real date like 2027-01-19. An empty line goes back.\n", @question)
@@ -753,6 +799,11 @@ test "a whole session matches the model, from the file to the last line printed"
         clerk.pick(1)
         clerk.mistype_date()
         clerk.give_date(day)
+      }
+      :list_year(query, year) => {
+        clerk.search(query)
+        clerk.pick(1)
+        clerk.give_year(year)
       }
     }
   }
