@@ -50,3 +50,35 @@ printf 'longest\n1\n9999-12-31\n' | "$PROGRAM" office > out
 expect_lines 1 'Post by Mon 0000-01-03'
 expect_lines 1 'Warning'
 expect_lines 1 'for 2027 are not marked complete$'
+
+# There are 5,000 bodies with 15 recurring lines each. The odd ones cancel November's last meeting.
+awk 'BEGIN {
+  count = split("January 1,June 19,July 4,November 11,December 25", fixed, ",")
+  split("third Monday of January,third Monday of February,last Monday of May," \
+    "first Monday of September,second Monday of October,fourth Thursday of November," \
+    "day after fourth Thursday of November", placed, ",")
+  for (body = 1; body <= 5000; body++) {
+    printf "body District %d Board\nnotice 3\ncomplete 2027\n", body
+    for (at = 1; at <= count; at++) printf "holiday every %s observed: Closed\n", fixed[at]
+    for (at = 1; at <= 7; at++) printf "holiday every %s: Closed\n", placed[at]
+    print "meeting every second Tuesday of the month: Regular session"
+    print "meeting every fourth Tuesday of the month: Regular session"
+    print "meeting every Monday from 2027-03-01 until 2027-12-31: Workshop"
+    if (body % 2) print "cancel 2027-11-29"
+  }
+}' > office
+
+printf '2027-11\nboard\n4321\nholidays 2027\n' | "$PROGRAM" office > out
+expect_lines 1 '^November 2027 has 32,500 meetings.$'
+expect_lines 2500 'meets Mon 2027-11-29: Workshop$'
+expect_lines 2500 'Post by Mon 2027-11-22'
+expect_lines 5000 'Skipped Thu 2027-11-11  holiday: Closed$'
+expect_lines 1 '^District 4321 Board has 16 holidays in 2027.$'
+expect_lines 0 'Warning'
+
+# Recurring lines can close a body on every weekday that there has ever been.
+printf 'body Closed\nnotice 1\n' > office
+printf 'holiday every %s\n' Monday Tuesday Wednesday Thursday Friday >> office
+printf 'closed\n1\n%s\n' 9999-12-31 'holidays 9999' | "$PROGRAM" office > out
+expect_lines 1 'No deadline'
+expect_lines 1 '^Closed has 261 holidays in 9999.$'
