@@ -29,6 +29,13 @@ deadline first:
 
     echo 2027-02 | tmp/main examples/county.txt
 
+To see a body's holidays for a year, type `holidays 2027` where its meeting's date is asked for:
+
+    Water Board has 2 holidays in 2027.
+      Fri 2027-01-01  New Year's Day
+      Fri 2027-12-31  New Year's Day (observed)
+      Warning: this body's holidays for 2027 are not marked complete
+
 An empty line lists all the bodies, or goes back to the first question. To finish, type `quit` or end
 the input.
 
@@ -45,14 +52,38 @@ The lines below a `body` line belong to that body alone.
     complete 2027
     meeting 2027-01-19 Budget hearing
 
-Each body has one `notice` line, with its number of business days, and any number of `holiday`, `meeting`
-and `complete` lines, in any order. The name after a date is optional. A `complete` line has one year of
-four digits, and says that the body's holidays for that year are all entered. If a line can't be read, the
-program says which, gives no deadlines, and exits with 2.
+Each body has one `notice` line, with its number of business days, and any number of `holiday`, `meeting`,
+`cancel` and `complete` lines, in any order. The name after a date is optional. A `complete` line has one
+year of four digits, and says that the body's holidays for that year are all entered. If a line can't be
+read, the program says which, gives no deadlines, and exits with 2.
 
-**A line gives one day.** There are no ranges, so a closure needs a line for each of its days. To catch
-one that's written as a range or a list, **a holiday's name or a meeting's title that has a digit (0 to 9)
-must be in double quotes,** or the file is refused:
+**A holiday or a meeting that recurs needs only one line.** In place of its date, it has one of these forms:
+
+    holiday every July 4 observed: Independence Day
+    holiday every last Monday of May: Memorial Day
+    holiday every day after fourth Thursday of November
+    meeting every second Tuesday of the month: Regular session
+    meeting every Monday from 2027-03-01 until 2027-06-28: Budget
+
+- The places are first, second, third, fourth and last, and `day after` may come before any of them.
+  Months and weekdays are written in full, with capitals. `February 29` gives a day only in leap years.
+- The name is optional, and follows the first colon. Any other wording before the colon is a mistake.
+- `observed` may follow only a holiday's month and day. That day stays a holiday. If it's a Saturday, the
+  Friday before is one too, and if a Sunday, the Monday after. Its name, if any, gains ` (observed)`.
+- A line holds in every year. It may end with `from DATE`, `until DATE` or both, in that order, and then
+  gives only days within them, ends included. An observed day is kept or dropped with the day that it
+  stands for.
+
+The days act as dated lines would, written at that place, earliest first. A meeting isn't moved for a
+holiday.
+
+**`cancel 2027-08-10` removes that day's recurring meetings,** for its own body, and never a dated meeting
+or a holiday. To move a meeting, cancel it and add a dated one. A `cancel` line that removes nothing is a
+mistake.
+
+**A dated line gives one day.** There are no ranges, so a closure needs a line for each of its days. To
+catch one that's written as a range or a list, **a holiday's name or a meeting's title that has a digit
+(0 to 9) must be in double quotes,** or the file is refused:
 
     holiday 2027-07-05 "4th of July (observed)"
     meeting 2027-07-06 "Approve minutes of 2027-06-01"
@@ -61,15 +92,17 @@ A name is in quotes if it begins and ends with a double quote, straight or curly
 between them. Those two aren't printed, and `""` is no name. Any other name is printed as it's written.
 A body's name needs no quotes, as in `body Fire District 3`, but can't contain a YYYY-MM-DD.
 
-**Days in words or inside quotes are never counted.** `holiday 2027-11-25 Thanksgiving and the day after`
-is **one** day, and so is `holiday 2027-12-24 "Winter closure through Dec 28"`. Nor can the program tell
-that a real date is the wrong one, or that a line was left out or has become part of a comment. To take a
-body out, comment out all of its lines, or those that are left will belong to the body above. That
-includes its `complete` lines, which would end that body's warnings.
+**Days in a name are never counted.** `holiday 2027-11-25 Thanksgiving and the day after` is **one** day,
+and so is `holiday 2027-12-24 "Winter closure through Dec 28"`. A recurring line that's run into the name
+on the line above may be taken for part of that name too. Nor can the program tell that a real date is the
+wrong one, or that a line was left out or has become part of a comment. To take a body out, comment out
+all of its lines, or those that are left will belong to the body above. That includes its `complete`
+lines, which would end that body's warnings.
 
-**Only declared holidays count.** List them for each year, and list the observed day of one that falls
-on a weekend. Then add that year's `complete` line. It never changes a deadline, but until it's there, an
-answer whose count passes through that year ends with a warning:
+**Only declared holidays count.** A dated one that falls on a weekend needs another line for its observed
+day. Check a year's list, and then add that year's `complete` line, since recurring lines never mark one.
+It never changes a deadline, but until it's there, an answer whose count passes through that year ends
+with a warning:
 
       Warning: this body's holidays for 2027 are not marked complete
 

@@ -90,6 +90,8 @@ test "the example county gives the deadlines that README.md leads a newcomer to"
       "  Post by Wed 2027-02-10 (3 business days ahead)",
     ]
     expect warned_years("2027-01-19").is_empty()
+    expect session("2027-01\n").contains("January 2027 has 4 meetings.")
+    expect session("cncl\n1\nholidays 2027\n").contains("City Council has 16 holidays in 2027.")
     expect session("water\n1\n2027-11-29\n").contains("for 2027 are not marked complete")
   })
 }
