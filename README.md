@@ -122,16 +122,32 @@ holidays.
   the weekend.
 - Declaring more holidays, or requiring more days, never makes a deadline later.
 
+**Recurring lines,** in every year:
+- A line gives just the days that it describes, within its `from` and `until`. A place is the one that's
+  found by counting that month's weekdays. `observed` adds just the Friday before a Saturday that the
+  line gives, and the Monday after a Sunday.
+- Each of those holidays is added as a dated line at that place would add it, so a day's names are joined
+  in the file's order.
+- A month has the meetings, in the same order, that it would have if each line's days were typed at its
+  place, earliest first. A cancelled day loses its recurring meetings, and nothing else.
+
+**A year's list:**
+- It has each of the body's holidays in that year once, earliest first, and no other date.
+- A day from a deadline up to the day before its meeting is skipped as a holiday if and only if its year's
+  list has it, and the names are the same.
+
 **A month's check:**
-- It has every meeting of that month, and no other. Each deadline is worked out from the meeting's own
-  body alone, so no other body's holidays affect it.
+- It has every meeting of that month that isn't cancelled, and no other. Each deadline is worked out from
+  the meeting's own body alone, so no other body's holidays affect it.
 - The earliest deadline comes first, after any meeting that has none. Ties keep the file's order.
 
 **The file,** whenever it's accepted:
-- No line was passed over. Each is blank, a comment, a `body` line, or a `notice`, `holiday`, `meeting`
-  or `complete` line that's below one.
-- Each body has exactly the name, the requirement, the holiday dates, the meeting dates and the complete
-  years that its own lines give. A line's date is the one that follows its first word.
+- No line was passed over. Each is blank, a comment, a `body` line, or a `notice`, `holiday`, `meeting`,
+  `cancel` or `complete` line that's below one.
+- Each body has exactly the name, the requirement, the holiday dates, the meeting dates, the cancelled
+  days and the complete years that its own lines give. A line's date is the one that follows its first
+  word, and a recurring line's days are read from all the words between `every` and its first colon.
+- Each cancelled day is one on which that body's recurring lines give a meeting.
 - No holiday's name or meeting's title has a digit, unless that name is in quotes.
 
 **The conversation:**
@@ -139,10 +155,12 @@ holidays.
 - A number picks the body whose name was printed beside it, and nothing else picks a body. The date is
   asked for under that name, and is counted for that body. Anything that isn't a real date gets no
   deadline.
+- `holidays` and a year of four digits, in place of the date, prints that body's list for that year, with
+  the warning just if the year isn't marked complete.
 - The answer to a date or a month gives the body, dates, weekdays and reasons that were worked out, with
   none added or left out.
-- An answer warns of exactly those years that aren't marked complete for that body, from the deadline up
-  to the day before the meeting, earliest first.
+- A deadline's answer warns of exactly those years that aren't marked complete for that body, from the
+  deadline up to the day before the meeting, earliest first.
 - A conversation that ends normally has printed each question and reply, whole and in order, and
   nothing else.
 
@@ -155,12 +173,14 @@ to panic and always to end. The other proofs are about the calls that return.
 - That a good file is accepted, and that a refusal gives the right line, message and exit code. A
   program that refused every file would meet the proofs about the file.
 - That a holiday or a meeting gets the name on its line, without its quotes.
-- Refusing a control character, or a body's name that's repeated or holds a date.
+- Refusing a control character, a meeting that's `observed`, or a body's name that's repeated or holds a
+  date.
 - Which bodies a search lists, and in what order.
 - Reading the command line and the typed lines, `quit`, going back, asking again after a bad number or
   date, and which question follows an answer.
 
 Besides fixed examples, the tests draw offices, write them as files with comments, mixed lines and odd
 spacing, and read them back, both whole and with mistakes put in. They also compare all that a drawn
-session prints with a separate model. test/large.sh runs the built program on 5,000 bodies, and on a
-count over the whole calendar.
+session prints with a separate model, and what drawn recurring lines print with the same days typed out
+as dated lines. test/large.sh runs the built program on 5,000 bodies, dated and recurring, and on counts
+over the whole calendar.

@@ -45,6 +45,7 @@ pub spec fn is_held_in(meeting: Meeting, month: YearMonth) -> Bool {
 
 // True if one of the body's lines gives this meeting.
 pub spec fn Body.holds(self, meeting: Meeting) -> Bool {
+  opaque
   @meetings.any(line => line.title == meeting.title and @meets_on(line, meeting.date))
 }
 
@@ -54,6 +55,14 @@ spec fn Body.meets_on(self, line: MeetingLine, date: Date) -> Bool {
 
 // The dated lines that would be typed in place of one line, for the days of a month before `end`.
 spec fn Body.typed_for(self, line: MeetingLine, month: YearMonth, end: Int) -> [Meeting] {
+  claim every meeting: Meeting {
+    result.has(meeting)
+      == (is_held_in(meeting, month)
+        and meeting.date.day < end
+        and line.title == meeting.title
+        and @meets_on(line, meeting.date))
+  }
+
   decreases end
 
   if end <= 1 { return [] }
@@ -64,19 +73,49 @@ spec fn Body.typed_for(self, line: MeetingLine, month: YearMonth, end: Int) -> [
 
 // A month's meetings as they'd be typed: each line's at that line's place, earliest first.
 pub spec fn Body.typed_out(self, month: YearMonth) -> [Meeting] {
+  opaque
+
+  claim every meeting: Meeting {
+    result.has(meeting) == (@holds(meeting) and is_held_in(meeting, month))
+  }
+
   @meetings.flat_map(line => @typed_for(line, month, 32))
 }
 
+proof fn dated_line_is_itself(body: Body, line: MeetingLine, month: YearMonth, end: Int) {
+  claim if line.days is :dated(date) {
+    body.typed_for(line, month, end)
+      == if date.year_month() == month and date.day < end {
+        [Meeting { date, title: line.title }]
+      } else {
+        []
+      }
+  }
+
+  decreases end
+
+  if end > 1 { dated_line_is_itself(body, line, month, end - 1) }
+}
+
 pub fn Body.meetings_in(self, month: YearMonth) -> List<Meeting> {
-  claim result == @typed_out(month)
+  claim identical(result, @typed_out(month))
+  claim every meeting: Meeting {
+    result.has(meeting) == (@holds(meeting) and is_held_in(meeting, month))
+  }
 
   var meetings = List<Meeting>()
-  for line in @meetings {
+  for at, line in @meetings {
+    invariant meetings == @meetings[..at].flat_map(each => @typed_for(each, month, 32))
+
+    spec above = meetings
+    proof dated_line_is_itself(self, line, month, 32)
     match line.days {
       :dated(date) => if date.year_month() == month {
         meetings.push(Meeting { date, title: line.title })
       }
       :recurring(recurrence) => for day in 1..32 {
+        invariant meetings == above + @typed_for(line, month, day)
+
         if Date.of(month.year, month.month, day) is some(date)
             and recurrence.falls_on(date)
             and not @cancelled.has(date) {

@@ -241,6 +241,7 @@ pub spec fn is_read_from(body: Body, section: [[u8]]) -> Bool {
 }
 
 pub spec fn has_no_idle_cancel(body: Body) -> Bool {
+  opaque
   every date: Date {
     if body.cancelled.has(date) {
       body.meetings.any(line => line.days is :recurring(_) and line.days.gives(date))

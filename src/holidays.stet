@@ -122,7 +122,31 @@ pub fn Holidays.in_year(self, year: Year) -> List<Holiday> {
   claim every holiday in result { holiday.name == @name_on(holiday.date) }
 
   var listed = List<Holiday>()
-  for date in Date { year, month: 1, day: 1 }.through(Date { year, month: 12, day: 31 }) {
+  (first, last) = (Date { year, month: 1, day: 1 }, Date { year, month: 12, day: 31 })
+  prove every other: Date {
+    (other.year == year) == (first.day_number() <= other.day_number() <= last.day_number())
+  } by {
+    time.epoch_day_is_monotonic(other, first)
+    time.epoch_day_is_monotonic(last, other)
+  }
+
+  for at, date in first.through(last) {
+    invariant every other: Date {
+      listed.any(holiday => holiday.date == other)
+        == (first.day_number() <= other.day_number() < first.day_number() + at and @has(other))
+    }
+
+    invariant every holiday in listed { holiday.date.day_number() < first.day_number() + at }
+    invariant every i in 1..listed.size { listed[i - 1].date < listed[i].date }
+
+    prove every other: Date {
+      (other < date) == (other.day_number() < date.day_number())
+        and (other == date) == (other.day_number() == date.day_number())
+    } by {
+      time.epoch_day_is_monotonic(other, date)
+      time.epoch_day_is_monotonic(date, other)
+    }
+
     if @get(date) is some(name) { listed.push(Holiday { date, name }) }
   }
 

@@ -186,6 +186,17 @@ fn Draft.add(edit self, detail: Detail, line_number: Int) {
 }
 
 fn Draft.finish(self) -> Body {
+  claim if succeeds {
+    result.name == @name
+      and @requirement == result.requirement
+      and identical(result.holidays, @holidays)
+      and identical(result.meetings, @meetings)
+      and identical(result.complete_years, @complete_years)
+      and every date: Date { result.cancelled.has(date) == @cancels.has(date) }
+  }
+
+  claim if succeeds { meaning.has_no_idle_cancel(result) }
+
   requirement = @requirement else fail Mistake { line_number: @line_number, problem: :no_notice }
 
   // A cancel with the wrong date would leave the meeting that it was meant for in the list.

@@ -24,6 +24,12 @@ spec fn is_in_file_order(bodies: [Body], month: YearMonth, notices: [Notice]) ->
   }
 }
 
+spec fn is_right(bodies: [Body], month: YearMonth, notice: Notice) -> Bool {
+  notice.body < bodies.size
+    and bodies[notice.body].holds(notice.meeting)
+    and is_held_in(notice.meeting, month)
+}
+
 // A meeting that has no deadline comes first, since it's already too late for it.
 fn Notice.urgency(self) -> Int {
   if @deadline is some(due) { due.date.day_number() } else { Int.min_value() }
@@ -69,9 +75,25 @@ pub fn check(bodies: [Body], month: YearMonth) -> List<Notice> {
   for index, body in bodies {
     // The sort is stable, so this is what settles the order of ties.
     invariant is_in_file_order(bodies, month, notices)
+    invariant every notice in notices { notice.body < index and is_right(bodies, month, notice) }
+    invariant every earlier in 0..index {
+      every meeting: Meeting {
+        if bodies[earlier].holds(meeting) and is_held_in(meeting, month) {
+          any notice in notices { notice.body == earlier and notice.meeting == meeting }
+        }
+      }
+    }
 
+    spec above = notices
     meetings = body.meetings_in(month)
     for at, meeting in meetings {
+      invariant is_in_file_order(bodies, month, notices)
+      invariant every notice in notices { is_right(bodies, month, notice) }
+      invariant every notice in above { notices.has(notice) }
+      invariant every each in meetings[..at] {
+        any notice in notices { notice.body == index and notice.meeting == each }
+      }
+
       invariant every notice in notices {
         notice.body < index or notice.body == index and meetings[..at].has(notice.meeting)
       }
