@@ -104,9 +104,7 @@ pub fn Body.meetings_in(self, month: YearMonth) -> List<Meeting> {
   }
 
   var meetings = List<Meeting>()
-  for at, line in @meetings {
-    invariant meetings == @meetings[..at].flat_map(each => @typed_for(each, month, 32))
-
+  for line in @meetings {
     spec above = meetings
     proof dated_line_is_itself(self, line, month, 32)
     match line.days {

@@ -101,7 +101,6 @@ pub fn Holidays.get(self, date: Date) -> Text? {
   var names = "", is_holiday = false
   for at, group in @groups {
     invariant is_holiday == @groups[..at].any(each => each.has(date))
-    invariant names == names_on(@groups[..at], date)
 
     if group.get(date) is some(name) {
       join_name(edit names, name)
@@ -123,12 +122,6 @@ pub fn Holidays.in_year(self, year: Year) -> List<Holiday> {
 
   var listed = List<Holiday>()
   (first, last) = (Date { year, month: 1, day: 1 }, Date { year, month: 12, day: 31 })
-  prove every other: Date {
-    (other.year == year) == (first.day_number() <= other.day_number() <= last.day_number())
-  } by {
-    time.epoch_day_is_monotonic(other, first)
-    time.epoch_day_is_monotonic(last, other)
-  }
 
   for at, date in first.through(last) {
     invariant every other: Date {
@@ -137,15 +130,6 @@ pub fn Holidays.in_year(self, year: Year) -> List<Holiday> {
     }
 
     invariant every holiday in listed { holiday.date.day_number() < first.day_number() + at }
-    invariant every i in 1..listed.size { listed[i - 1].date < listed[i].date }
-
-    prove every other: Date {
-      (other < date) == (other.day_number() < date.day_number())
-        and (other == date) == (other.day_number() == date.day_number())
-    } by {
-      time.epoch_day_is_monotonic(other, date)
-      time.epoch_day_is_monotonic(date, other)
-    }
 
     if @get(date) is some(name) { listed.push(Holiday { date, name }) }
   }

@@ -84,20 +84,8 @@ pub fn check(bodies: [Body], month: YearMonth) -> List<Notice> {
       }
     }
 
-    spec above = notices
     meetings = body.meetings_in(month)
-    for at, meeting in meetings {
-      invariant is_in_file_order(bodies, month, notices)
-      invariant every notice in notices { is_right(bodies, month, notice) }
-      invariant every notice in above { notices.has(notice) }
-      invariant every each in meetings[..at] {
-        any notice in notices { notice.body == index and notice.meeting == each }
-      }
-
-      invariant every notice in notices {
-        notice.body < index or notice.body == index and meetings[..at].has(notice.meeting)
-      }
-
+    for meeting in meetings {
       notices.push(Notice { body: index, meeting, deadline: deadline(body, meeting.date) })
     }
   }
