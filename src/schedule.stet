@@ -24,7 +24,7 @@ spec fn is_in_file_order(bodies: [Body], month: YearMonth, notices: [Notice]) ->
   }
 }
 
-spec fn is_right(bodies: [Body], month: YearMonth, notice: Notice) -> Bool {
+spec fn is_for_own_meeting(bodies: [Body], month: YearMonth, notice: Notice) -> Bool {
   notice.body < bodies.size
     and bodies[notice.body].holds(notice.meeting)
     and is_held_in(notice.meeting, month)
@@ -75,7 +75,10 @@ pub fn check(bodies: [Body], month: YearMonth) -> List<Notice> {
   for index, body in bodies {
     // The sort is stable, so this is what settles the order of ties.
     invariant is_in_file_order(bodies, month, notices)
-    invariant every notice in notices { notice.body < index and is_right(bodies, month, notice) }
+    invariant every notice in notices {
+      notice.body < index and is_for_own_meeting(bodies, month, notice)
+    }
+
     invariant every earlier in 0..index {
       every meeting: Meeting {
         if bodies[earlier].holds(meeting) and is_held_in(meeting, month) {
