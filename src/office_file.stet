@@ -185,7 +185,7 @@ fn Draft.add(edit self, detail: Detail, line_number: Int) {
   }
 }
 
-fn Draft.finish(self) -> Body {
+fn Draft.finish(take self) -> Body {
   claim if succeeds {
     result.name == @name
       and @requirement == result.requirement
@@ -297,5 +297,8 @@ pub fn parse(contents: [u8]) -> List<Body> {
     }
   }
 
-  drafts.map(draft => draft.finish())
+  // The drafts are moved, since a large office's lines take most of the memory.
+  var bodies = List<Body>()
+  for draft in take drafts { bodies.push(draft.finish()) }
+  bodies
 }
