@@ -19,8 +19,11 @@ None.
 9. A deadline comes without a warning only if every year that its count passes through is marked
    complete for that body. A recurring line never marks one.
 10. Every answer is what it would be if each recurring day, except cancelled meetings, had been typed as
-    a dated line, at that line's place and earliest first.
+    a dated line, at that line's place and earliest first. A moved meeting is typed with its new date.
 11. A year's list has exactly the dates that this body's counts treat as holidays.
+12. A meeting is never moved off a business day, or past one. Only a recurring line that says
+    `or next business day` moves any.
+13. A file that was accepted before meetings could be moved gives the same answers as it did then.
 
 ## Other rules
 - Weekends are Saturday and Sunday, for every body.
@@ -32,13 +35,22 @@ None.
   no name.
 - `from` and `until` are compared with the day after, in a line that has `day after`. A line whose limits
   leave it no day is accepted.
+- `or next business day` is written in lower case, once, between a recurring meeting's days and any
+  `from` or `until`. Anywhere else before a recurring line's colon, it refuses the file.
+- With those words, a meeting on a weekend or one of its body's holidays is held on that body's first
+  business day after it, however far off, or stays if the calendar has none. Meetings that land on one
+  day are all listed.
+- `from`, `until` and `cancel` go by the day that a line gives, before any move.
+- A moved meeting is warned of like any other, for the years that its count passes through. So one that
+  lands on January 1 gets no warning for the new year, whose holidays can't change its deadline.
 - `cancel` removes only recurring meetings, and is refused if the body's recurring lines give none on
   that day. That's looked for, like a missing `notice` line, once every line has been read.
 - `holidays YYYY` is written in lower case, and lists a year only where a meeting's date is asked for.
-- A meeting may be on a weekend or a holiday, and is counted like any other.
+- A meeting that isn't moved may be on a weekend or a holiday, and is counted like any other.
 - A skipped day gets one reason: the meeting day, or else a holiday, or else the weekend.
-- A meeting belongs to the month in which it's held, even if its deadline is in an earlier one.
-  Meetings with the same deadline keep the file's order, and one with no deadline comes first.
+- A meeting belongs to the month in which it's held, even if its deadline, or the day that it was moved
+  from, is in an earlier one. Meetings with the same deadline keep the file's order, and one with no
+  deadline comes first.
 - A month's check compares nothing with today's date, and nothing records when a notice went up.
 - A search matches the typed letters in order, whatever their case or accents, and its words in any
   order. Every match is listed, best first, and even a single match has to be picked.
