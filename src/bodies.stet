@@ -1,6 +1,7 @@
 // A public body, and the days on which it does business.
 import time { Date, Year, YearMonth }
 import ./holidays { Holidays }
+import ./moves { Move }
 import ./recurrence { Days }
 
 // A deadline is itself counted, so no deadline could give 0 business days of notice.
@@ -103,6 +104,9 @@ pub fn Body.meetings_in(self, month: YearMonth) -> List<Meeting> {
     result.has(meeting) == (@holds(meeting) and is_held_in(meeting, month))
   }
 
+  is_any_movable = @meetings.any(line => line.days.is_movable())
+  landings: List<Move> = if is_any_movable { moves.into_month(self, month) } else { [] }
+
   var meetings = List<Meeting>()
   for line in @meetings {
     spec above = meetings
@@ -110,6 +114,11 @@ pub fn Body.meetings_in(self, month: YearMonth) -> List<Meeting> {
     match line.days {
       :dated(date) => if date.year_month() == month {
         meetings.push(Meeting { date, title: line.title })
+      }
+      :recurring(recurrence) if recurrence.is_movable => for move in landings {
+        if recurrence.falls_on(move.given) and not @cancelled.has(move.given) {
+          meetings.push(Meeting { date: move.held, title: line.title })
+        }
       }
       :recurring(recurrence) => for day in 1..32 {
         invariant meetings == above + @typed_for(line, month, day)

@@ -13,6 +13,7 @@ pub type Pattern = yearly(Month, Day) | weekly(Weekday) | placed(Placed) | day_a
 pub data Recurrence {
   pattern: Pattern,
   is_observed: Bool = false,
+  is_movable: Bool = false,  // The line says `or next business day`.
   from: Date? = none,
   until: Date? = none,
 }
@@ -105,6 +106,8 @@ pub spec fn Days.gives(self, date: Date) -> Bool {
 pub spec fn Days.adds(self, date: Date) -> Bool {
   self is :recurring(recurrence) and recurrence.adds(date)
 }
+
+pub fn Days.is_movable(self) -> Bool { self is :recurring(recurrence) and recurrence.is_movable }
 
 fn Placed.falls_on(self, date: Date) -> Bool {
   claim result == @describes(date)

@@ -88,6 +88,38 @@ test "a meeting that recurs on the day after belongs to the month in which it's 
   expect summary([body]) == ["0 2027-03-01 2027-02-26", "0 2027-03-29 2027-03-26"]
 }
 
+fn movable(weekday: Int, title: Str) -> MeetingLine {
+  MeetingLine {
+    days: :recurring(Recurrence { pattern: :weekly(weekday), is_movable: true }),
+    title,
+  }
+}
+
+fn days_and_titles(body: Body) -> List<Text> {
+  check([body], march).map(notice => "{notice.meeting.date.day}{notice.meeting.title}")
+}
+
+test "only a movable line's meeting is moved, and in a tie it keeps its line's place" {
+  dated = MeetingLine { days: :dated(date("2027-03-01")), title: "C" }
+  meetings: List<MeetingLine> = [weekly(1, "A"), movable(1, "B"), dated, movable(7, "D")]
+  expect days_and_titles(Body { ..board(1, [], ["2027-03-01"]), meetings })[..7]
+    == ["1A", "2B", "1C", "2D", "8A", "8B", "8D"]
+}
+
+test "a moved meeting is listed only in the month in which it's held" {
+  body = Body { ..board(1, [], ["2027-03-31"]), meetings: [movable(3, "")] }
+  expect days_and_titles(body) == ["3", "10", "17", "24"]
+  expect summary([body], YearMonth { year: 2027, month: 4 })[0] == "0 2027-04-01 2027-03-30"
+}
+
+test "a cancel goes by the day that the line gives, even in the month before" {
+  body = Body { ..board(1, []), meetings: [movable(7, "")] }
+  expect days_and_titles(Body { ..body, cancelled: Set.of([date("2027-02-28")]) })
+    == ["8", "15", "22", "29"]
+  expect days_and_titles(Body { ..body, cancelled: Set.of([date("2027-03-01")]) })
+    == ["1", "8", "15", "22", "29"]
+}
+
 // These days run from the end of February into March, and are few enough that deadlines often tie.
 type NearbyDay = Int where -3 <= it <= 9
 type FewDays = Int where 1 <= it <= 4
