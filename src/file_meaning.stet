@@ -112,15 +112,26 @@ pub spec fn limit_given(words: [[u8]], keyword: [u8]) -> Date? {
   }
 }
 
+pub spec fn asks_for_move(words: [[u8]]) -> Bool {
+  end = words.size
+  end >= 4
+    and words[end - 4] == "or"
+    and words[end - 3] == "next"
+    and words[end - 2] == "business"
+    and words[end - 1] == "day"
+}
+
 pub spec fn recurrence_given(words: [[u8]]) -> Recurrence? {
   until = limit_given(words, "until")
   start = if until is none { words } else { words[..words.size - 2] }
   from = limit_given(start, "from")
-  form = if from is none { start } else { start[..start.size - 2] }
+  unlimited = if from is none { start } else { start[..start.size - 2] }
+  is_movable = asks_for_move(unlimited)
+  form = if is_movable { unlimited[..unlimited.size - 4] } else { unlimited }
   if from is some(first) and until is some(last) and first > last { return none }
   is_observed = form.size == 3 and form[2] == "observed"
   pattern = try pattern_given(if is_observed { form[..2] } else { form })
-  Recurrence { pattern, is_observed, from, until }
+  Recurrence { pattern, is_observed, is_movable, from, until }
 }
 
 // The days that are given by the words after `holiday` or `meeting`.
@@ -169,7 +180,7 @@ pub spec fn is_detail(line: [u8]) -> Bool {
   notice_on(line) is not none
     or cancel_on(line) is not none
     or complete_year_on(line) is not none
-    or days_on(line, "holiday") is not none
+    or days_on(line, "holiday") is some(days) and not days.is_movable()
     or days_on(line, "meeting") is not none
 }
 

@@ -34,6 +34,7 @@ pub table Problem | message: Str {
   second_date     | "each date needs a line of its own"
   no_such_day     | "no year has that day"
   bad_observed    | "only a holiday's month and day can be observed"
+  bad_move        | "only a meeting can be moved to the next business day"
   until_too_early | "the until date is earlier than the from date"
   bad_cancel      | "expected a real date, written like 2027-01-18, and nothing after it"
   idle_cancel     | "the body has no recurring meeting on that day"
@@ -140,6 +141,7 @@ fn parse_line(bytes: [u8]) -> Entry? {
     }
     "holiday" => {
       (days, name) = parse_named_days(words[1..])
+      if days.is_movable() { fail Problem.bad_move }
       :detail(:holiday(days, name))
     }
     "meeting" => {

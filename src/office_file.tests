@@ -1,3 +1,4 @@
+import ./bodies { Meeting }
 import ./drawn_offices { DrawnOffice, file_lines, meant_bodies }
 import ./helpers { date, dated_holidays, pasted_forms }
 
@@ -146,6 +147,22 @@ test "a mistake in a recurring line is reported with its line" {
 
 test "a meeting can't be observed" {
   expect mistake("body A\nnotice 1\nmeeting every July 4 observed") == (3, :bad_observed)
+}
+
+test "a holiday can't be moved, and a meeting that moves can't be observed" {
+  top = "body A\nnotice 1\n"
+  expect mistake("{top}holiday every July 4 {each("", "observed ")}or next business day: Fair")
+    == (3, :bad_move)
+  expect mistake("{top}meeting every July 4 observed or next business day") == (3, :bad_observed)
+}
+
+test "after a colon or a date, or next business day is only part of a name" {
+  days = each("every December 25:", "2027-12-25")
+  name = each("or next business day", "Fair meeting every Monday or next business day")
+  body = parse("body A\nnotice 1\nholiday {days} {name}\nmeeting {days} {name}")[0]
+  expect body.holidays.get(date("2027-12-25")) == name
+  expect body.meetings_in(date("2027-12-25").year_month())
+    == [Meeting { date: date("2027-12-25"), title: name }]
 }
 
 test "a cancel line may be anywhere among its body's lines, and may be repeated" {

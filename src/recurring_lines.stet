@@ -3,6 +3,7 @@
 //     July 4 observed
 //     day after fourth Thursday of November
 //     Monday from 2027-03-01 until 2027-06-28
+//     first Monday of the month or next business day
 import time { Date, Month }
 import ./file_meaning as meaning
 import ./office_file { Problem }
@@ -78,9 +79,11 @@ pub fn parse(words: [Str]) -> Recurrence {
 
   (before_until, until) = split_limit(words, "until")
   (before_from, from) = split_limit(before_until, "from")
-  is_observed = before_from.last() == "observed"
-  pattern = parse_pattern(before_from[..before_from.size - Int(is_observed)])
+  is_movable = before_from.last_items(4) is ["or", "next", "business", "day"]
+  days = if is_movable { before_from[..before_from.size - 4] } else { before_from }
+  is_observed = days.last() == "observed"
+  pattern = parse_pattern(days[..days.size - Int(is_observed)])
   if is_observed and pattern is not :yearly(_, _) { fail Problem.bad_observed }
   if from is some(first) and until is some(last) and last < first { fail Problem.until_too_early }
-  Recurrence { pattern, is_observed, from, until }
+  Recurrence { pattern, is_observed, is_movable, from, until }
 }

@@ -28,6 +28,34 @@ test "any form may end with from, until or both" {
   expect problem("{form} {each("from", "until")} 2027-02-29") == :bad_date
 }
 
+test "any form may say or next business day, before its from and until" {
+  form = each("July 4", "Monday", "first Friday of the month", "day after last Sunday of May")
+  limits = each("", "from 2027-03-01", "until 2027-06-28", "from 2027-03-01 until 2027-06-28")
+  expect read("{form} or next business day {limits}")
+    == Recurrence { ..read("{form} {limits}"), is_movable: true }
+}
+
+test "or next business day is refused in any other place or wording" {
+  text = each(
+    "or next business day",
+    "or next business day Monday",
+    "first Monday or next business day of the month",
+    "July 4 or next business day observed",
+    "Monday from 2027-03-01 or next business day",
+    "Monday until 2027-06-28 or next business day",
+    "Monday from 2027-03-01 or next business day until 2027-06-28",
+    "Monday or next business day or next business day",
+    "Monday or next business day Budget",
+    "Monday or next business",
+    "Monday or next day",
+    "Monday next business day",
+    "Monday or the next business day",
+    "Monday or previous business day",
+    "Monday or Next Business Day",
+  )
+  expect problem(text) == :bad_recurrence
+}
+
 test "a day is refused only if no year has it" {
   for at, length in [31, 29, 31, 30, 31, 30, 31, 31, 30, 31, 30, 31] {
     for day in 0..100 {
