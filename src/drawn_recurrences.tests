@@ -21,7 +21,7 @@ data Rule { form: Form, from: Day?, until: Day? }
 
 type Line =
   | holiday(Rule, is_observed: Bool, Name)
-  | meeting(Rule, Name)
+  | meeting(Rule, is_movable: Bool, Name)
   | dated_holiday(Day, Name)
   | dated_meeting(Day, Name)
   | cancel(Day)
@@ -75,10 +75,9 @@ fn Rule.limits(self) -> (Date?, Date?) {
   (if @form is :weekly(_) { date("2026-06-01") } else { none }, until)
 }
 
-fn Rule.text(self, is_observed: Bool, name: Name) -> Text {
+fn Rule.text(self, ending: Str, name: Name) -> Text {
   (from, until) = @limits()
-  var text = "every {@form.text()}"
-  if is_observed { text += " observed" }
+  var text = "every {@form.text()}{ending}"
   if from is some(day) { text += " from {day}" }
   if until is some(day) { text += " until {day}" }
   if name is :unnamed { text } else { "{text}: {name.written}" }
@@ -101,23 +100,50 @@ fn typed_holiday(day: Date, is_observed: Bool, name: Name) -> Text {
   }
 }
 
+// A weekend day that's observed is replaced by the day that stands for it.
+fn Line.holidays(self) -> List<Date> {
+  match self {
+    :dated_holiday(day, _) => [day_date(day)]
+    :holiday(rule, true, _) if rule.form.sample() is not none => rule.days()
+      .map(day => match day.weekday() {
+        6 => moved(day, -1)
+        7 => moved(day, 1)
+        else => day
+      })
+    :holiday(rule, _, _) => rule.days()
+    else => []
+  }
+}
+
+// A drawn body that's closed through all of the last typed month never opens again.
+fn put_off(day: Date, holidays: Set<Date>) -> Date {
+  var later = day
+  while later <= date("2029-01-31") {
+    if later.weekday() <= 5 and not holidays.has(later) { return later }
+    later = moved(later, 1)
+  }
+
+  day
+}
+
 // Returns the body's lines as they're written, and as they'd be typed out.
 pub fn RecurringBody.both_ways(self, body_name: Str) -> (Text, Text) {
   top =
     "body {body_name}\nnotice {@requirement}\n{if @is_complete { "complete 2027\n" } else { "" }}"
+  holidays = Set.of(@lines.flat_map(line => line.holidays()))
   var written = top, typed = top
   for line in @lines {
     match line {
       :holiday(rule, wants_observed, name) => {
         is_observed = wants_observed and rule.form.sample() is not none
-        written += "holiday {rule.text(is_observed, name)}\n"
+        written += "holiday {rule.text(if is_observed { " observed" } else { "" }, name)}\n"
         for day in rule.days() { typed += typed_holiday(day, is_observed, name) }
       }
-      :meeting(rule, name) => {
-        written += "meeting {rule.text(false, name)}\n"
+      :meeting(rule, is_movable, name) => {
+        written += "meeting {rule.text(if is_movable { " or next business day" } else { "" }, name)}\n"
         for day in rule.days() {
           if @lines.any(other => other is :cancel(off) and day_date(off) == day) { continue }
-          typed += "meeting {day} {name.written}\n"
+          typed += "meeting {if is_movable { put_off(day, holidays) } else { day }} {name.written}\n"
         }
       }
       :dated_holiday(day, name) | :dated_meeting(day, name) => {
@@ -127,7 +153,7 @@ pub fn RecurringBody.both_ways(self, body_name: Str) -> (Text, Text) {
       }
       // A cancel that removes nothing would refuse the file, which other tests check.
       :cancel(day) => {
-        if @lines.any(other => other is :meeting(rule, _) and rule.days().has(day_date(day))) {
+        if @lines.any(other => other is :meeting(rule, _, _) and rule.days().has(day_date(day))) {
           written += "cancel {day_date(day)}\n"
         }
       }
