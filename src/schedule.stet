@@ -89,7 +89,16 @@ pub fn check(bodies: [Body], month: YearMonth) -> List<Notice> {
 
     meetings = body.meetings_in(month)
     for meeting in meetings {
-      notices.push(Notice { body: index, meeting, deadline: deadline(body, meeting.date) })
+      // A long closure moves many meetings to one day, and counting back through it is slow.
+      due = if notices.last() is some(last)
+          and last.body == index
+          and last.meeting.date == meeting.date {
+        copy last.deadline
+      } else {
+        deadline(body, meeting.date)
+      }
+
+      notices.push(Notice { body: index, meeting, deadline: due })
     }
   }
 

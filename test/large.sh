@@ -82,3 +82,31 @@ printf 'holiday every %s\n' Monday Tuesday Wednesday Thursday Friday >> office
 printf 'closed\n1\n%s\n' 9999-12-31 'holidays 9999' | "$PROGRAM" office > out
 expect_lines 1 'No deadline'
 expect_lines 1 '^Closed has 261 holidays in 9999.$'
+
+# There are 5,000 bodies whose meetings move. The odd ones close on Monday, November 1.
+awk 'BEGIN {
+  for (body = 1; body <= 5000; body++) {
+    printf "body District %d Board\nnotice 3\ncomplete 2027\n", body
+    if (body % 2) print "holiday every first Monday of November"
+    print "holiday every fourth Thursday of November"
+    print "holiday every day after fourth Thursday of November"
+    print "meeting every Monday or next business day: Workshop"
+    print "meeting every last Sunday of the month or next business day: Audit"
+    print "meeting every fourth Thursday of the month or next business day: Regular session"
+  }
+}' > office
+
+printf '2027-11\n' | "$PROGRAM" office > out
+expect_lines 1 '^November 2027 has 40,000 meetings.$'
+expect_lines 2500 'meets Mon 2027-11-01: Audit$'
+expect_lines 2500 'meets Tue 2027-11-02: Audit$'
+expect_lines 2500 'meets Tue 2027-11-02: Workshop$'
+expect_lines 5000 'meets Mon 2027-11-29: Regular session$'
+
+# A body that first opens on the calendar's last day holds every Monday's meeting then.
+printf 'body Late\nnotice 1\nmeeting every Monday or next business day\n' > office
+printf 'holiday every %s until 9999-12-30\n' Monday Tuesday Wednesday Thursday Friday >> office
+printf '2027-11\n9999-12\n' | "$PROGRAM" office > out
+expect_lines 1 '^November 2027 has 0 meetings.$'
+expect_lines 521775 '^Late meets Fri 9999-12-31$'
+expect_lines 521775 'No deadline'
