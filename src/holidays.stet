@@ -1,6 +1,6 @@
 // One body's holidays, whether dated or recurring.
 import time { Date, Year }
-import ./recurrence { Days, Recurrence }
+import ./recurrence { Days, Recurrence, Weekday }
 
 // Dated lines with no recurring one between them share a Map, so that a count needn't look at each.
 // A name may be empty.
@@ -109,6 +109,34 @@ pub fn Holidays.get(self, date: Date) -> Text? {
   }
 
   if is_holiday { names } else { none }
+}
+
+fn Holidays.repeats_until(self, weekday: Weekday, start: Date) -> Date? {
+  claim if result is some(end) {
+    start <= end and every date: Date {
+      if start <= date <= end and date.weekday() == weekday { @has(date) }
+    }
+  }
+
+  for group in @groups {
+    :recurring(recurrence, _) = group else continue
+    if recurrence.repeats_until(weekday, start) is some(end) { return end }
+  }
+
+  none
+}
+
+// If weekly lines close all five weekdays as of `start`, returns a day through which they all hold.
+pub fn Holidays.closed_through(self, start: Date) -> Date? {
+  claim if result is some(end) {
+    start <= end and every date: Date {
+      if start <= date <= end and date.weekday() <= 5 { @has(date) }
+    }
+  }
+
+  var end = try @repeats_until(1, start)
+  for weekday in 2..6 { end = min(end, try @repeats_until(weekday, start)) }
+  end
 }
 
 pub fn Holidays.in_year(self, year: Year) -> List<Holiday> {

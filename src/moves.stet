@@ -14,7 +14,12 @@ fn is_open(body: Body, date: Date) -> Bool {
 // Returns the first business day from `start` on, or none if the calendar has none left.
 fn first_open(body: Body, start: Date) -> Date? {
   var date = start
-  while not is_open(body, date) { date = try date.plus_days(1) }
+  while not is_open(body, date) {
+    // A body that's closed for good would otherwise have millions of days to try.
+    closed_until = body.holidays.closed_through(date) else date
+    date = try closed_until.plus_days(1)
+  }
+
   date
 }
 

@@ -53,6 +53,19 @@ test "a meeting stays if the calendar has no business day left" {
   for day in days("9999-11-27", "9999-12-31") { expect landing_on(body, "{day}") == [day] }
 }
 
+test "a closure by weekly lines ends as soon as any one of them does" {
+  short = each(1..=5)
+  var body = closed_on([])
+  for weekday in 1..=5 {
+    until: Date? = if weekday == short { date("9999-12-19") } else { none }
+    from = date("9999-11-01")
+    body.holidays.add(:recurring(Recurrence { pattern: :weekly(weekday), from, until }), "")
+  }
+
+  expect moves_in(body, "9999-11").is_empty()
+  expect first_open(body, date("9999-11-30")) == date("9999-12-{19 + short}")
+}
+
 test "a meeting can move from the calendar's first day, and to its last" {
   body = closed_on([date("9999-12-30")])
   expect landing_on(body, "0000-01-03") == days("0000-01-01", "0000-01-03")

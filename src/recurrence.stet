@@ -139,6 +139,20 @@ pub fn Recurrence.falls_on(self, date: Date) -> Bool {
   }
 }
 
+const end_of_calendar = Date { year: 9999, month: 12, day: 31 }
+
+// Returns the line's last day, if it gives this weekday in every week from `start` until then.
+pub fn Recurrence.repeats_until(self, weekday: Weekday, start: Date) -> Date? {
+  claim if result is some(end) {
+    start <= end and every date: Date {
+      if start <= date <= end and date.weekday() == weekday { @gives(date) }
+    }
+  }
+
+  end = @until else end_of_calendar
+  if @pattern == :weekly(weekday) and (@from else start) <= start <= end { end } else { none }
+}
+
 // `from` and `until` are compared with the weekend day, and not with the day that stands for it.
 pub fn Recurrence.is_observed_on(self, date: Date) -> Bool {
   claim result == @adds(date)

@@ -110,3 +110,16 @@ printf '2027-11\n9999-12\n' | "$PROGRAM" office > out
 expect_lines 1 '^November 2027 has 0 meetings.$'
 expect_lines 521775 '^Late meets Fri 9999-12-31$'
 expect_lines 521775 'No deadline'
+
+# There are 5,000 bodies that close for good on November 10, so their later meetings stay.
+awk 'BEGIN {
+  split("Monday Tuesday Wednesday Thursday Friday", weekdays, " ")
+  for (body = 1; body <= 5000; body++) {
+    printf "body District %d Board\nnotice 3\nmeeting every Sunday or next business day\n", body
+    for (at = 1; at <= 5; at++) printf "holiday every %s from 2027-11-10\n", weekdays[at]
+  }
+}' > office
+
+printf '2027-11\n' | "$PROGRAM" office > out
+expect_lines 10000 'meets Mon 2027-11-0[18]$'
+expect_lines 15000 'meets Sun 2027-11-[12][418]$'
