@@ -47,9 +47,17 @@ pub spec fn is_held_in(meeting: Meeting, month: YearMonth) -> Bool {
 // True if one of the body's lines gives this meeting.
 pub spec fn Body.holds(self, meeting: Meeting) -> Bool {
   opaque
-  @meetings.any(line => line.title == meeting.title and @meets_on(line, meeting.date))
+  @meetings.any(line => line.title == meeting.title and @is_held_on(line, meeting.date))
 }
 
+spec fn Body.is_held_on(self, line: MeetingLine, date: Date) -> Bool {
+  if not line.days.is_movable() { return @meets_on(line, date) }
+  any given: Date {
+    @meets_on(line, given) and moves.held_on(self, given) == date
+  }
+}
+
+// True if the line gives a meeting on this day, before any move.
 spec fn Body.meets_on(self, line: MeetingLine, date: Date) -> Bool {
   line.days.gives(date) and (line.days is :dated(_) or not @cancelled.has(date))
 }
@@ -72,6 +80,45 @@ spec fn Body.typed_for(self, line: MeetingLine, month: YearMonth, end: Int) -> [
   if @meets_on(line, date) { earlier + [Meeting { date, title: line.title }] } else { earlier }
 }
 
+// The same for a line whose meetings move: one for each of its days, with the new date.
+spec fn Body.typed_moved(self, line: MeetingLine, landings: [Move]) -> [Meeting] {
+  claim every meeting: Meeting {
+    result.has(meeting)
+      == (line.title == meeting.title
+        and landings.any(move => @meets_on(line, move.given) and move.held == meeting.date))
+  }
+
+  last = landings.last() else return []
+  earlier = @typed_moved(line, landings[..landings.size - 1])
+  if @meets_on(line, last.given) {
+    earlier + [Meeting { date: last.held, title: line.title }]
+  } else {
+    earlier
+  }
+}
+
+spec fn Body.typed_line(self, line: MeetingLine, month: YearMonth) -> [Meeting] {
+  opaque
+
+  claim every meeting: Meeting {
+    result.has(meeting)
+      == (is_held_in(meeting, month)
+        and line.title == meeting.title
+        and @is_held_on(line, meeting.date))
+  }
+
+  prove every given: Date {
+    moves.landings(self, month).has(Move { given, held: moves.held_on(self, given) })
+      == (moves.held_on(self, given).year_month() == month)
+  }
+
+  if line.days.is_movable() {
+    @typed_moved(line, moves.landings(self, month))
+  } else {
+    @typed_for(line, month, 32)
+  }
+}
+
 // A month's meetings as they'd be typed: each line's at that line's place, earliest first.
 pub spec fn Body.typed_out(self, month: YearMonth) -> [Meeting] {
   opaque
@@ -80,7 +127,7 @@ pub spec fn Body.typed_out(self, month: YearMonth) -> [Meeting] {
     result.has(meeting) == (@holds(meeting) and is_held_in(meeting, month))
   }
 
-  @meetings.flat_map(line => @typed_for(line, month, 32))
+  @meetings.flat_map(line => @typed_line(line, month))
 }
 
 proof fn dated_line_is_itself(body: Body, line: MeetingLine, month: YearMonth, end: Int) {
@@ -108,14 +155,19 @@ pub fn Body.meetings_in(self, month: YearMonth) -> List<Meeting> {
   landings: List<Move> = if is_any_movable { moves.into_month(self, month) } else { [] }
 
   var meetings = List<Meeting>()
-  for line in @meetings {
+  for index, line in @meetings {
+    invariant meetings == @meetings[..index].flat_map(each => @typed_line(each, month))
+
     spec above = meetings
+    prove if line.days.is_movable() { landings == moves.landings(self, month) }
     proof dated_line_is_itself(self, line, month, 32)
     match line.days {
       :dated(date) => if date.year_month() == month {
         meetings.push(Meeting { date, title: line.title })
       }
-      :recurring(recurrence) if recurrence.is_movable => for move in landings {
+      :recurring(recurrence) if recurrence.is_movable => for at, move in landings {
+        invariant meetings == above + @typed_moved(line, landings[..at])
+
         if recurrence.falls_on(move.given) and not @cancelled.has(move.given) {
           meetings.push(Meeting { date: move.held, title: line.title })
         }
@@ -130,6 +182,8 @@ pub fn Body.meetings_in(self, month: YearMonth) -> List<Meeting> {
         }
       }
     }
+
+    prove meetings == above + @typed_line(line, month)
   }
 
   meetings

@@ -10,8 +10,8 @@ pub data Skipped { date: Date, reason: Reason }
 pub data Deadline { date: Date, skipped: List<Skipped> }
 
 // The day numbers of 0000-01-01 and 9999-12-31, where the calendar begins and ends.
-const first_day = -719_528
-const last_day = 2_932_896
+pub const first_day = -719_528
+pub const last_day = 2_932_896
 
 // Counts the business days that are numbered from `start` up to `end`, leaving out `end`.
 spec fn count_business_days(body: Body, start: Int, end: Int) -> Int {
@@ -36,7 +36,7 @@ proof fn counts_add_up(body: Body, start: Int, middle: Int, end: Int) {
   if start < middle { counts_add_up(body, start + 1, middle, end) }
 }
 
-proof fn numbers_follow_dates(a: Date, b: Date) {
+pub proof fn numbers_follow_dates(a: Date, b: Date) {
   claim (a < b) == (a.day_number() < b.day_number())
   claim (a == b) == (a.day_number() == b.day_number())
 }
