@@ -2,6 +2,7 @@
 import time { Date }
 import ./bodies { Body }
 import ./holidays { Holiday }
+import ./moves
 
 pub type Reason = meeting_day | weekend | holiday(Text)
 pub data Skipped { date: Date, reason: Reason }
@@ -189,6 +190,51 @@ pub proof fn stricter_is_never_later(before: Body, after: Body, meeting: Date) {
 
   claim if deadline(after, meeting) is some(stricter) {
     deadline(before, meeting) is some(looser) and stricter.date <= looser.date
+  }
+}
+
+proof fn closed_days_count_nothing(body: Body, start: Int, end: Int) {
+  require every date: Date {
+    if start <= date.day_number() < end { not body.is_business_day(date) }
+  }
+
+  claim count_business_days(body, start, end) == 0
+  decreases end - start
+
+  if start < end {
+    time.date_round_trip_from_day(start)
+    closed_days_count_nothing(body, start + 1, end)
+  }
+}
+
+proof fn moving_adds_no_notice(body: Body, posted: Date, given: Date) {
+  claim notice_given(body, posted, moves.held_on(body, given)) == notice_given(body, posted, given)
+
+  held = moves.held_on(body, given)
+  numbers_follow_dates(given, held)
+  prove every date: Date {
+    if given.day_number() <= date.day_number() < held.day_number() {
+      not body.is_business_day(date)
+    }
+  } by {
+    numbers_follow_dates(date, given)
+    numbers_follow_dates(date, held)
+  }
+
+  closed_days_count_nothing(body, max(posted.day_number(), given.day_number()), held.day_number())
+  if posted.day_number() <= given.day_number() {
+    counts_add_up(body, posted.day_number(), given.day_number(), held.day_number())
+  }
+}
+
+// A notice that was in time for the regular day is in time for the new one, and no other is.
+pub proof fn moving_keeps_the_deadline(body: Body, given: Date) {
+  claim deadline(body, moves.held_on(body, given))?.date == deadline(body, given)?.date
+
+  prove every posted: Date {
+    notice_given(body, posted, moves.held_on(body, given)) == notice_given(body, posted, given)
+  } by {
+    moving_adds_no_notice(body, posted, given)
   }
 }
 
