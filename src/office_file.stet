@@ -280,6 +280,7 @@ pub fn parse(contents: [u8]) -> List<Body> {
           spec last = drafts.size - 1
           edit draft = drafts.last() else fail Problem.before_any_body
           spec section = meaning.sections(lines[..line_number - 1])[last]
+          prove meaning.is_understood(lines, line_number - 1)
           prove draft.is_read_from(section)
           prove meaning.days_in(section + [line], "meeting")
             == meaning.days_in(section, "meeting")

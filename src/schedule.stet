@@ -35,6 +35,21 @@ fn Notice.urgency(self) -> Int {
   if @deadline is some(due) { due.date.day_number() } else { Int.min_value() }
 }
 
+// A long closure moves many meetings to one day, and counting back through it is slow. So a meeting
+// on the same day as the one before it shares that count.
+fn deadlines_for(body: Body, meetings: [Meeting]) -> List<Deadline?> {
+  claim result.size == meetings.size
+  claim every at, meeting in meetings { result[at] == deadline(body, meeting.date) }
+
+  var deadlines = List<Deadline?>()
+  for at, meeting in meetings {
+    is_same_day = at > 0 and meetings[at - 1].date == meeting.date
+    deadlines.push(if is_same_day { copy deadlines[at - 1] } else { deadline(body, meeting.date) })
+  }
+
+  deadlines
+}
+
 // Returns a notice for each meeting that's held in the month, with the earliest deadline first.
 pub fn check(bodies: [Body], month: YearMonth) -> List<Notice> {
   // No meeting of the month is left out.
@@ -88,17 +103,9 @@ pub fn check(bodies: [Body], month: YearMonth) -> List<Notice> {
     }
 
     meetings = body.meetings_in(month)
-    for meeting in meetings {
-      // A long closure moves many meetings to one day, and counting back through it is slow.
-      due = if notices.last() is some(last)
-          and last.body == index
-          and last.meeting.date == meeting.date {
-        copy last.deadline
-      } else {
-        deadline(body, meeting.date)
-      }
-
-      notices.push(Notice { body: index, meeting, deadline: due })
+    deadlines = deadlines_for(body, meetings)
+    for at, due in take deadlines {
+      notices.push(Notice { body: index, meeting: meetings[at], deadline: due })
     }
   }
 
