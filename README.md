@@ -75,11 +75,25 @@ read, the program says which, gives no deadlines, and exits with 2.
   stands for.
 
 The days act as dated lines would, written at that place, earliest first. A meeting isn't moved for a
-holiday.
+holiday, unless its line says so.
+
+**A recurring meeting may say `or next business day`,** after its days and before any `from` or `until`:
+
+    meeting every first Monday of the month or next business day: Regular session
+    meeting every Monday or next business day from 2027-01-11 until 2027-03-22
+
+- If the line gives a weekend day or one of the body's holidays, the meeting is held on the body's first
+  business day after that, which may be in a later month. If the calendar has none left, it stays.
+- It's printed like any other meeting, with its new date, and nothing says that it was moved. Meetings
+  that land on one day are all listed. A date that's typed at the question is never moved.
+- `from`, `until` and `cancel` go by the day that the line gives. So to cancel a meeting that has moved
+  from Monday to Tuesday, cancel the Monday.
+- After the colon, or on a dated line, the words are only part of a name. Anywhere else in a recurring
+  line, as before a holiday's colon, they're a mistake.
 
 **`cancel 2027-08-10` removes that day's recurring meetings,** for its own body, and never a dated meeting
-or a holiday. To move a meeting, cancel it and add a dated one. A `cancel` line that removes nothing is a
-mistake.
+or a holiday. To move a meeting to a day of your choice, cancel it and add a dated one. A `cancel` line
+that removes nothing is a mistake.
 
 **A dated line gives one day.** There are no ranges, so a closure needs a line for each of its days. To
 catch one that's written as a range or a list, **a holiday's name or a meeting's title that has a digit
@@ -129,7 +143,15 @@ holidays.
 - Each of those holidays is added as a dated line at that place would add it, so a day's names are joined
   in the file's order.
 - A month has the meetings, in the same order, that it would have if each line's days were typed at its
-  place, earliest first. A cancelled day loses its recurring meetings, and nothing else.
+  place, earliest first, with the new date of any that's moved. A cancel removes the recurring meetings
+  that are given for its day, wherever they'd be held, and nothing else.
+
+**A move,** past a closure of any length:
+- A meeting is never moved back, off a business day, or past one. It's held on one of its body's business
+  days, unless the calendar has none left, and then it stays.
+- It's listed in the month in which it's held, and in no other.
+- Only a recurring line with `or next business day` has its meetings moved.
+- A move never changes the deadline's date.
 
 **A year's list:**
 - It has each of the body's holidays in that year once, earliest first, and no other date.
@@ -147,7 +169,10 @@ holidays.
 - Each body has exactly the name, the requirement, the holiday dates, the meeting dates, the cancelled
   days and the complete years that its own lines give. A line's date is the one that follows its first
   word, and a recurring line's days are read from all the words between `every` and its first colon.
-- Each cancelled day is one on which that body's recurring lines give a meeting.
+- Each cancelled day is one on which that body's recurring lines give a meeting, before any move.
+- A meeting's line moves just if it has `or next business day` after its days and before any `from` or
+  `until`. No recurring line has those words anywhere else before its colon, and no holiday's has them
+  there at all.
 - No holiday's name or meeting's title has a digit, unless that name is in quotes.
 
 **The conversation:**
@@ -172,6 +197,7 @@ to panic and always to end. The other proofs are about the calls that return.
 
 - That a good file is accepted, and that a refusal gives the right line, message and exit code. A
   program that refused every file would meet the proofs about the file.
+- That a file without `or next business day` gives the same answers as before those words were added.
 - That a holiday or a meeting gets the name on its line, without its quotes.
 - Refusing a control character, a meeting that's `observed`, or a body's name that's repeated or holds a
   date.
@@ -182,5 +208,5 @@ to panic and always to end. The other proofs are about the calls that return.
 Besides fixed examples, the tests draw offices, write them as files with comments, mixed lines and odd
 spacing, and read them back, both whole and with mistakes put in. They also compare all that a drawn
 session prints with a separate model, and what drawn recurring lines print with the same days typed out
-as dated lines. test/large.sh runs the built program on 5,000 bodies, dated and recurring, and on counts
-over the whole calendar.
+as dated lines. test/large.sh runs the built program on 5,000 bodies, dated, recurring and moved, and on
+counts and a move over the whole calendar.
