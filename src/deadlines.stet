@@ -37,7 +37,7 @@ proof fn counts_add_up(body: Body, start: Int, middle: Int, end: Int) {
   if start < middle { counts_add_up(body, start + 1, middle, end) }
 }
 
-pub proof fn numbers_follow_dates(a: Date, b: Date) {
+proof fn numbers_follow_dates(a: Date, b: Date) {
   claim (a < b) == (a.day_number() < b.day_number())
   claim (a == b) == (a.day_number() == b.day_number())
 }
@@ -201,30 +201,14 @@ proof fn closed_days_count_nothing(body: Body, start: Int, end: Int) {
   claim count_business_days(body, start, end) == 0
   decreases end - start
 
-  if start < end {
-    time.date_round_trip_from_day(start)
-    closed_days_count_nothing(body, start + 1, end)
-  }
+  if start < end { closed_days_count_nothing(body, start + 1, end) }
 }
 
 proof fn moving_adds_no_notice(body: Body, posted: Date, given: Date) {
   claim notice_given(body, posted, moves.held_on(body, given)) == notice_given(body, posted, given)
 
   held = moves.held_on(body, given)
-  numbers_follow_dates(given, held)
-  prove every date: Date {
-    if given.day_number() <= date.day_number() < held.day_number() {
-      not body.is_business_day(date)
-    }
-  } by {
-    numbers_follow_dates(date, given)
-    numbers_follow_dates(date, held)
-  }
-
   closed_days_count_nothing(body, max(posted.day_number(), given.day_number()), held.day_number())
-  if posted.day_number() <= given.day_number() {
-    counts_add_up(body, posted.day_number(), given.day_number(), held.day_number())
-  }
 }
 
 // A notice that was in time for the regular day is in time for the new one, and no other is.

@@ -1,7 +1,7 @@
 // Where a meeting is held if its line says `or next business day`.
 import time { Date, YearMonth }
 import ./bodies { Body }
-import ./deadlines { first_day, last_day, numbers_follow_dates }
+import ./deadlines { first_day, last_day }
 
 // A meeting that a line gives on one day is held on the other, which may be the same.
 pub data Move { given: Date, held: Date }
@@ -19,12 +19,8 @@ proof fn days_are_adjacent(date: Date) {
   claim if date.plus_days(1) is some(next) { next.day_number() == date.day_number() + 1 }
   claim if date.plus_days(-1) is some(eve) { eve.day_number() == date.day_number() - 1 }
 
-  time.date_round_trip_from_day(date.day_number() + 1)
-  time.date_round_trip_from_day(date.day_number() - 1)
   prove every a: Date {
     every b: Date { (a < b) == (a.day_number() < b.day_number()) }
-  } by {
-    numbers_follow_dates(a, b)
   }
 }
 
@@ -93,10 +89,7 @@ proof fn none_land_between(body: Body, month: YearMonth, start: Int, end: Int) {
   claim landings_from(body, month, start) == landings_from(body, month, end)
   decreases end - start
 
-  if start < end {
-    time.date_round_trip_from_day(start)
-    none_land_between(body, month, start + 1, end)
-  }
+  if start < end { none_land_between(body, month, start + 1, end) }
 }
 
 fn is_open(body: Body, date: Date) -> Bool {
@@ -118,7 +111,6 @@ fn first_open(body: Body, start: Date) -> Date? {
 
     // A body that's closed for good would otherwise have millions of days to try.
     closed_until = body.holidays.closed_through(date) else date
-    proof days_are_adjacent(closed_until)
     date = try closed_until.plus_days(1)
   }
 
@@ -145,21 +137,15 @@ pub fn into_month(body: Body, month: YearMonth) -> List<Move> {
       }
   }
 
+  // No meeting is moved back, so no later month has any for this one.
+  proof none_land_between(body, month, month.last_day().day_number() + 1, last_day + 1)
+
   // Going backward, the next business day is the last one that was passed.
   var moves = List<Move>(), given = month.last_day(), next_open = first_open(body, given)
-  prove every date: Date {
-    if given.day_number() < date.day_number() { not lands_in(body, date, month) }
-  } by {
-    numbers_follow_dates(given, date)
-  }
-
-  proof none_land_between(body, month, given.day_number() + 1, last_day + 1)
   loop {
-    invariant given <= month.last_day()
     invariant body.is_business_day(given) or next_open == next_business_day(body, given)
     invariant moves.reversed() == landings_from(body, month, given.day_number() + 1)
 
-    proof days_are_adjacent(given)
     proof time.epoch_day_round_trip(given)
     if is_open(body, given) { next_open = given }
     held = next_open else given
@@ -167,12 +153,7 @@ pub fn into_month(body: Body, month: YearMonth) -> List<Move> {
     if held.year_month() == month {
       moves.push(Move { given, held })
     } else if given < month.first_day() {
-      prove every date: Date {
-        if date.day_number() <= given.day_number() { not lands_in(body, date, month) }
-      } by {
-        numbers_follow_dates(given, date)
-      }
-
+      // An earlier day's meeting is held on this one's day, or else before the month.
       proof none_land_between(body, month, first_day, given.day_number() + 1)
       break
     }
