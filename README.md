@@ -191,7 +191,8 @@ holidays.
 
 The proofs rely on Stet's own library for the calendar, for reading and writing dates and numbers, and
 for trimming and splitting text and saying which characters can't be seen. Only the count is proved never
-to panic and always to end. The other proofs are about the calls that return.
+to panic, and only it and the search for a moved meeting's day are proved always to end. The other proofs
+are about the calls that return.
 
 ## What's only tested
 

@@ -100,10 +100,12 @@ fn is_open(body: Body, date: Date) -> Bool {
 
 // Returns the first business day from `start` on, or none if the calendar has none left.
 fn first_open(body: Body, start: Date) -> Date? {
+  claim terminates
   claim result == next_business_day(body, start)
 
   var date = start
   while not is_open(body, date) {
+    decreases last_day - date.day_number()
     invariant start <= date
     invariant every other: Date {
       if start <= other < date { not body.is_business_day(other) }
@@ -120,6 +122,7 @@ fn first_open(body: Body, start: Date) -> Date? {
 // Returns a move for each day whose meeting would be held in the month, earliest first. Some may be
 // from earlier months, since a closure can be of any length.
 pub fn into_month(body: Body, month: YearMonth) -> List<Move> {
+  claim terminates
   claim result == landings(body, month)
 
   // No meeting is moved back, off a business day or past one.
@@ -143,6 +146,7 @@ pub fn into_month(body: Body, month: YearMonth) -> List<Move> {
   // Going backward, the next business day is the last one that was passed.
   var moves = List<Move>(), given = month.last_day(), next_open = first_open(body, given)
   loop {
+    decreases given.day_number() - first_day
     invariant body.is_business_day(given) or next_open == next_business_day(body, given)
     invariant moves.reversed() == landings_from(body, month, given.day_number() + 1)
 
