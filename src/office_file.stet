@@ -115,6 +115,7 @@ fn parse_line(bytes: [u8]) -> Entry? {
   claim if succeeds { (result is some(:body(_))) == meaning.begins_body(bytes) }
   claim if succeeds and result is some(:body(name)) { meaning.gives_name(bytes, name) }
   claim if succeeds and result is some(:detail(detail)) { says_detail(bytes, detail) }
+  claim if succeeds and result is some(:detail(_)) { meaning.is_detail(bytes) }
   claim if succeeds { not meaning.may_hide_a_day(bytes) }
 
   text = unicode.trim(bytes.utf8() else fail Problem.not_utf8)
@@ -280,6 +281,7 @@ pub fn parse(contents: [u8]) -> List<Body> {
           spec last = drafts.size - 1
           edit draft = drafts.last() else fail Problem.before_any_body
           spec section = meaning.sections(lines[..line_number - 1])[last]
+          prove meaning.is_detail(line)  // This makes the next step quick.
           prove meaning.is_understood(lines, line_number - 1)
           prove draft.is_read_from(section)
           prove meaning.days_in(section + [line], "meeting")
@@ -291,6 +293,12 @@ pub fn parse(contents: [u8]) -> List<Body> {
           prove meaning.days_in(section + [line], "holiday")
             == meaning.days_in(section, "holiday")
               + if detail is :holiday(days, _) { [days] } else { [] }
+
+          // Without these two, the last step needs a long search.
+          prove meaning.notices_in(section + [line])
+            == meaning.notices_in(section) + if detail is :notice(days) { [Int(days)] } else { [] }
+          prove meaning.cancels_in(section + [line])
+            == meaning.cancels_in(section) + if detail is :cancel(date) { [date] } else { [] }
           draft.add(detail, line_number)
           prove draft.is_read_from(section + [line])
         }
