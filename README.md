@@ -125,6 +125,9 @@ holidays.
 
 ## What's proved
 
+Everything here goes by the holidays that are in the file. If one is missing, a deadline can be too late,
+and a meeting that should move can have the wrong date.
+
 **The count,** for any requirement, holidays and meeting date:
 - The deadline is a weekday before the meeting, and isn't one of the body's holidays.
 - The business days from the deadline up to the meeting equal the requirement, counting the deadline
@@ -137,26 +140,25 @@ holidays.
 - Declaring more holidays, or requiring more days, never makes a deadline later.
 
 **Recurring lines,** in every year:
-- A line gives just the days that it describes, within its `from` and `until`. A place is the one that's
-  found by counting that month's weekdays. `observed` adds just the Friday before a Saturday that the
-  line gives, and the Monday after a Sunday.
-- Each of those holidays is added as a dated line at that place would add it, so a day's names are joined
-  in the file's order.
-- A month has the meetings, in the same order, that it would have if each line's days were typed at its
-  place, earliest first, with the new date of any that's moved. A cancel removes the recurring meetings
-  that are given for its day, wherever they'd be held, and nothing else.
+- A line gives exactly the days that it describes, within its `from` and `until`.
+- `observed` adds the Friday before a holiday on a Saturday, the Monday after one on a Sunday, and no
+  other day.
+- A recurring holiday counts as it would if each of its days had a dated line. A day with several
+  holidays gets all their names.
+- A month has the same meetings as if each had a dated line, with the new date of any that's moved.
+- A `cancel` removes the recurring meetings that fall on its day before any move, and nothing else.
 
-**A move,** past a closure of any length:
-- A meeting is never moved back, off a business day, or past one. It's held on one of its body's business
-  days, unless the calendar has none left, and then it stays.
+**A meeting whose line says `or next business day`,** however long its body is closed:
+- It's held on a business day, unless the calendar has none left, and then it stays.
+- It's never moved back, off a business day, or past one.
 - It's listed in the month in which it's held, and in no other.
-- Only a recurring line with `or next business day` has its meetings moved.
 - A move never changes the deadline's date.
+- No other meeting is ever moved.
 
 **A year's list:**
 - It has each of the body's holidays in that year once, earliest first, and no other date.
-- A day from a deadline up to the day before its meeting is skipped as a holiday if and only if its year's
-  list has it, and the names are the same.
+- It agrees with every count. Between a deadline and its meeting, the days that are skipped as holidays
+  are exactly those in their year's list, with the same names.
 
 **A month's check:**
 - It has every meeting of that month that isn't cancelled, and no other. Each deadline is worked out from
@@ -167,12 +169,12 @@ holidays.
 - No line was passed over. Each is blank, a comment, a `body` line, or a `notice`, `holiday`, `meeting`,
   `cancel` or `complete` line that's below one.
 - Each body has exactly the name, the requirement, the holiday dates, the meeting dates, the cancelled
-  days and the complete years that its own lines give. A line's date is the one that follows its first
-  word, and a recurring line's days are read from all the words between `every` and its first colon.
+  days and the complete years that its own lines give.
+- A line's days come from the date after its first word, or from all the words between `every` and its
+  first colon. The rest is only a name, even if it mentions other days or another line was run into it.
 - Each cancelled day is one on which that body's recurring lines give a meeting, before any move.
-- A meeting's line moves just if it has `or next business day` after its days and before any `from` or
-  `until`. No recurring line has those words anywhere else before its colon, and no holiday's has them
-  there at all.
+- `or next business day` takes effect exactly when it's on a recurring meeting's line, after the days and
+  before any `from` or `until`. It's never accepted anywhere else before a recurring line's colon.
 - No holiday's name or meeting's title has a digit, unless that name is in quotes.
 
 **The conversation:**
@@ -181,11 +183,12 @@ holidays.
   asked for under that name, and is counted for that body. Anything that isn't a real date gets no
   deadline.
 - `holidays` and a year of four digits, in place of the date, prints that body's list for that year, with
-  the warning just if the year isn't marked complete.
+  a warning exactly when the year isn't marked complete.
 - The answer to a date or a month gives the body, dates, weekdays and reasons that were worked out, with
   none added or left out.
 - A deadline's answer warns of exactly those years that aren't marked complete for that body, from the
-  deadline up to the day before the meeting, earliest first.
+  deadline up to the day before the meeting, earliest first. So a meeting on January 1 gets no warning
+  for the new year, even if entering that day's holiday would move it.
 - A conversation that ends normally has printed each question and reply, whole and in order, and
   nothing else.
 
@@ -199,7 +202,8 @@ are about the calls that return.
 - That a good file is accepted, and that a refusal gives the right line, message and exit code. A
   program that refused every file would meet the proofs about the file.
 - That a file without `or next business day` gives the same answers as before those words were added.
-- That a holiday or a meeting gets the name on its line, without its quotes.
+- That a holiday or a meeting gets the name on its line, without its quotes, and that a day's holiday
+  names are in the file's order.
 - Refusing a control character, a meeting that's `observed`, or a body's name that's repeated or holds a
   date.
 - Which bodies a search lists, and in what order.
