@@ -51,3 +51,53 @@ not 11-22. And a `complete` line that's left from a commented-out body ends the 
   characters are allowed.
 - A body that's closed for good by 366 yearly lines takes 4 s for each month that's checked, if one of its
   lines moves.
+
+## 2027-01-07, at f1a5cf8: one small bug, in the order of a search's list
+
+This review looked where the one above didn't. It found no wrong deadline, and that one's questions are
+still open.
+
+### Bug: a body whose whole name is typed can be listed below another body
+
+    body Ward 1 District 2
+    notice 2
+    complete 2027
+    body Ward 2 District 2
+    notice 5
+    complete 2027
+
+- **Input:** with that file, search for `Ward 2 District 2`.
+- **Right answer:** Ward 2 District 2 is number 1. NOTES.md says that matches are listed "best first", and
+  no match is better than the very name that was typed.
+- **What it did:** it listed `1. Ward 1 District 2`, and then `2. Ward 2 District 2`.
+- **Other cases:** `Lake Forest Council` is listed below Forest Lake Council, if that's above it in the
+  file. With nine wards of nine districts, 44 of the 81 whole names aren't first, and
+  `Ward 9 District 9` is 17th.
+- **Harm:** a clerk who types the whole name and picks 1 from habit gets the other body's deadline. For
+  2027-03-16 that's 03-12, and Ward 2's is 03-09. It's small, since the right body is in the list, and the
+  question and the answer both name the one that was picked.
+
+### What was tried, on the built program
+- The order of a search's list, for about 200 whole names. Also 50 odd searches, with Greek, Cyrillic,
+  Korean, Arabic, Hebrew and Turkish names, ligatures and punctuation.
+- 4,000 drawn files, most with typing slips, against a build of 77c2bd2, from before meetings could move.
+  Both accepted the same 1,421, and printed the same answers.
+- 4,000 damaged files with meetings that move. None caused a panic, and each refusal gave a line.
+- 400 drawn offices, whole and then a body at a time. All 28,407 meetings had the same answers.
+- About 30 files and sessions by hand: holidays that share an observed day, a cancel on a move's new day,
+  moves across a year's end, trailing comments, and a byte-order mark or a line separator in mid-file.
+- A real terminal, with a two-minute pause, a stop and resume, Ctrl-C and Ctrl-D. Also bad arguments, a
+  file that comes slowly through a pipe, closed input, and output to a full disk, which it reports.
+- Speed. A month for 5,000 bodies whose meetings move, with 20 years of holidays, cancels or recesses,
+  takes under a second. So do a search of 100,000 bodies and a session of 200,000 answers.
+
+### For the owner to decide
+**Should a month's check mention notices that are due in it, for later meetings?** With `notice 5` and
+`meeting 2027-03-02`, the month 2027-02 says "February 2027 has 0 meetings", though that notice is due on
+02-23. NOTES.md says that a meeting belongs to the month in which it's held. But a clerk who checks each
+month as it begins would first see this deadline after it has passed, and nothing says to look ahead.
+
+### Noticed, and harmless
+- A search for `coeur` doesn't find Cœur, and `mayor's` doesn't find a name written with `´` or `′`.
+- Two files that each begin with a byte-order mark are refused when joined. The message says that the
+  line has to begin with `body`, which it seems to do.
