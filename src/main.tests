@@ -435,6 +435,23 @@ test "a file with a mistake in a recurring line gives no deadlines at all" with 
   })
 }
 
+test "a file with observed after a colon, where it adds no day, gives no deadlines at all"
+    with scenarios {
+  (details, line_number) = each(
+    ("holiday every December 25: Christmas Day observed\ncomplete 2027\nmeeting 2027-12-28", 3),
+    (
+      "holiday every July 4 observed: Independence Day\n"
+        + "holiday every November 11 from 2020-01-01: Veterans Day (Observed)",
+      4,
+    ),
+  )
+  message = "a name never adds an observed day: "
+    + "put the word observed before the colon, right after the day, or put the name in quotes"
+  with_file("body City Council\nnotice 3\n{details}\n", () => {
+    expect run_command("county", input: "2027-08\n") == refusal("line {line_number}: {message}")
+  })
+}
+
 test "a cancelled meeting is left out, and a dated one on that day stays" with scenarios {
   office = """
     body Budget Committee
@@ -549,6 +566,44 @@ test "a year's list has the holidays that a count skips, dated or recurring" wit
     """
   with_file(office, () => {
     expect session("water\n1\nholidays 2027\nwater\n1\n2028-01-04\n") == expected
+  })
+}
+
+test "a name may say observed if it's in quotes, or its line couldn't add a day by it"
+    with scenarios {
+  office = """
+    body City Council
+    notice 3
+    holiday every December 25: "Christmas Day observed"
+    holiday every July 4 observed: Observed Fourth
+    holiday every last Monday of May: Memorial Day (observed)
+    holiday 2027-06-18 Juneteenth (observed)
+    meeting every December 28: Budget hearing, observed by the auditor
+    complete 2027
+    """
+  expected = """
+    {picking("City Council")}
+    City Council has 5 holidays in 2027.
+      Mon 2027-05-31  Memorial Day (observed)
+      Fri 2027-06-18  Juneteenth (observed)
+      Sun 2027-07-04  Observed Fourth
+      Mon 2027-07-05  Observed Fourth (observed)
+      Sat 2027-12-25  Christmas Day observed
+
+    {search_prompt}
+    December 2027 has 1 meeting.
+
+    City Council meets Tue 2027-12-28: Budget hearing, observed by the auditor
+      Post by Thu 2027-12-23 (3 business days ahead)
+      Skipped Tue 2027-12-28  meeting day
+      Skipped Sun 2027-12-26  weekend
+      Skipped Sat 2027-12-25  holiday: Christmas Day observed
+
+    {search_prompt}
+
+    """
+  with_file(office, () => {
+    expect session("city\n1\nholidays 2027\n2027-12\n") == expected
   })
 }
 
