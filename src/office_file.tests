@@ -145,6 +145,39 @@ test "a mistake in a recurring line is reported with its line" {
   expect mistake("{top} every December 24: Closed through Dec 28") == (3, :unquoted_digit)
 }
 
+// Christmas is on a Saturday in 2027, so the day that's observed is the 24th.
+fn expect_observed_or_refused(line: Str, is_in_quotes: Bool) {
+  bodies = parse("body A\nnotice 1\n{line}") catch e {
+    expect e.line_number == 3 and not is_in_quotes
+    return
+  }
+
+  is_observed = bodies[0].holidays.get(date("2027-12-24")) is not none
+  expect (line, is_observed) == (line, not is_in_quotes)
+}
+
+test "observed adds its day or is refused, wherever and however it's written outside quotes" (
+  capitals: [Bool; 8],
+) {
+  letters =
+    List.filled_by(8, at => (if capitals[at] { "OBSERVED" } else { "observed" })[at..at + 1])
+  word = letters.join("")
+  for ending in ["", ":", ": Christmas Day", " from 2020-01-01: Noël", `: "Christmas"`] {
+    line = "holiday every December 25{ending}".char_list().map(c => "{c}")
+    for at in 0..=line.size {
+      (left, right) = (line[..at].join(""), line[at..].join(""))
+      for written in [word, " {word} ", " ({word})", " '{word}'"] {
+        expect_observed_or_refused("{left}{written}{right}", left.count("\"") == 1)
+      }
+    }
+  }
+
+  for pasted in pasted_forms("Christmas {word}") {
+    expect_observed_or_refused("holiday every December 25: {pasted}", false)
+    expect_observed_or_refused("holiday every December 25: “{pasted}”", true)
+  }
+}
+
 test "a meeting can't be observed" {
   expect mistake("body A\nnotice 1\nmeeting every July 4 observed") == (3, :bad_observed)
 }
