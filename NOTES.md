@@ -23,7 +23,10 @@ None.
 11. A year's list has exactly the dates that this body's counts treat as holidays.
 12. A meeting is never moved off a business day, or past one. Only a recurring line that says
     `or next business day` moves any.
-13. A file that was accepted before meetings could be moved gives the same answers as it did then.
+13. A file that was accepted before meetings could be moved gives the same answers as it did then,
+    except where rule 14 says otherwise.
+14. No file is accepted in which a recurring holiday has a month and day, no `observed` before its colon,
+    and those letters in its name, in any case, unless that name is in quotes.
 
 ## Other rules
 - Weekends are Saturday and Sunday, for every body.

@@ -70,6 +70,10 @@ read, the program says which, gives no deadlines, and exits with 2.
 - The name is optional, and follows the first colon. Any other wording before the colon is a mistake.
 - `observed` may follow only a holiday's month and day. That day stays a holiday. If it's a Saturday, the
   Friday before is one too, and if a Sunday, the Monday after. Its name, if any, gains ` (observed)`.
+- **A name never adds an observed day.** So if a holiday's line has a month and day, and no `observed`
+  before its colon, a name with those letters, in any case, is a mistake unless it's in quotes. To cure
+  `holiday every December 25: Christmas Day observed`, put the word before the colon, which adds the day,
+  or put the name in quotes, which doesn't.
 - A line holds in every year. It may end with `from DATE`, `until DATE` or both, in that order, and then
   gives only days within them, ends included. An observed day is kept or dropped with the day that it
   stands for.
@@ -204,8 +208,8 @@ are about the calls that return.
 - That a file without `or next business day` gives the same answers as before those words were added.
 - That a holiday or a meeting gets the name on its line, without its quotes, and that a day's holiday
   names are in the file's order.
-- Refusing a control character, a meeting that's `observed`, or a body's name that's repeated or holds a
-  date.
+- Refusing a control character, a meeting that's `observed`, a holiday's name that says `observed` in
+  place of its line, or a body's name that's repeated or holds a date.
 - Which bodies a search lists, and in what order.
 - Reading the command line and the typed lines, `quit`, going back, asking again after a bad number or
   date, and which question follows an answer.

@@ -15,7 +15,7 @@ import ./bodies { Body, MeetingLine, Requirement }
 import ./file_meaning as meaning
 import ./holidays { Holidays }
 import ./look_alikes
-import ./recurrence { Days }
+import ./recurrence { Days, Recurrence }
 import ./recurring_lines
 import ./stray_dates
 
@@ -44,6 +44,9 @@ pub table Problem | message: Str {
   unquoted_digit
     | "the name has a digit and isn't in double quotes: "
       + "give each day its own line, or put the name in quotes"
+  observed_in_name
+    | "a name never adds an observed day: "
+      + "put the word observed before the colon, right after the day, or put the name in quotes"
 }
 
 pub data Mistake { line_number: Int, problem: Problem }
@@ -82,7 +85,14 @@ fn parse_name(written: Str) -> Text {
   written
 }
 
-// Reads a date or a recurrence, and the name that may follow it.
+// True if a holiday's name seems to ask for an observed day that its line could add, but doesn't.
+fn hides_observed(days: Days, written: Str) -> Bool {
+  days is :recurring(Recurrence { pattern: :yearly(_, _), is_observed: false, .. })
+    and look_alikes.between_quotes(written) is none
+    and look_alikes.name_key(written).contains("observed")
+}
+
+// Reads a date or a recurrence. The name that may follow it is returned as it's written.
 fn parse_named_days(words: [Str]) -> (Days, Text) {
   claim if succeeds {
     meaning.days_given(words.map(word => word.bytes)) == result.0
@@ -93,11 +103,11 @@ fn parse_named_days(words: [Str]) -> (Days, Text) {
   if first == "every" {
     (wording, name) = rest.cut(':')
     recurrence = recurring_lines.parse(wording.words().list())
-    return (:recurring(recurrence), parse_name((name else "").trim()))
+    return (:recurring(recurrence), (name else "").trim())
   }
 
   date = Date.parse(first) else fail Problem.bad_date
-  (:dated(date), parse_name(rest))
+  (:dated(date), rest)
 }
 
 spec fn says_detail(line: [u8], detail: Detail) -> Bool {
@@ -141,12 +151,15 @@ fn parse_line(bytes: [u8]) -> Entry? {
       :detail(:notice(Requirement.of(days) else fail Problem.bad_notice))
     }
     "holiday" => {
-      (days, name) = parse_named_days(words[1..])
+      (days, written) = parse_named_days(words[1..])
+      name = parse_name(written)
       if days.is_movable() { fail Problem.bad_move }
+      if hides_observed(days, written) { fail Problem.observed_in_name }
       :detail(:holiday(days, name))
     }
     "meeting" => {
-      (days, title) = parse_named_days(words[1..])
+      (days, written) = parse_named_days(words[1..])
+      title = parse_name(written)
       if days is :recurring(recurrence) and recurrence.is_observed { fail Problem.bad_observed }
       :detail(:meeting(MeetingLine { days, title }))
     }

@@ -120,7 +120,7 @@ test "a recurring line's name follows the first colon, and is read like a dated 
     (":Eve", "Eve"),
     (" :  Winter \t closure", "Winter closure"),
     (": Closed: snow", "Closed: snow"),
-    (": observed", "observed"),
+    (": \"observed\"", "observed"),
     (": “Open 9:00 until 2027-01-01”", "Open 9:00 until 2027-01-01"),
     (": \"\"", ""),
   )
@@ -176,6 +176,20 @@ test "observed adds its day or is refused, wherever and however it's written out
     expect_observed_or_refused("holiday every December 25: {pasted}", false)
     expect_observed_or_refused("holiday every December 25: “{pasted}”", true)
   }
+}
+
+test "any other line's name may say observed with no quotes" {
+  start = each(
+    "holiday 2027-12-25",
+    "holiday every December 25 observed:",
+    "holiday every Saturday:",
+    "holiday every last Saturday of December:",
+    "holiday every day after fourth Friday of December:",
+    "meeting 2027-12-25",
+    "meeting every December 25:",
+  )
+  body = parse("body A\nnotice 1\n{start} observed")[0]
+  expect (body.holidays.get(date("2027-12-25")) else body.meetings[0].title) == "observed"
 }
 
 test "a meeting can't be observed" {
