@@ -927,6 +927,136 @@ test "a file that misplaces a move, or cancels its new day, gives no deadlines a
   })
 }
 
+test "a month warns of the next one if a notice for that is due before it begins" with scenarios {
+  office = """
+    body Water Board
+    notice 3
+    meeting 2027-03-02
+    meeting 2027-04-06
+    meeting 2027-05-05
+    complete 2027
+    body Planning Commission
+    notice 5
+    meeting 2027-03-02
+    meeting 2027-03-16
+    complete 2027
+    """
+  expected = """
+    {search_prompt}
+    February 2027 has 0 meetings.
+
+    Warning: check 2027-03 too, as its first notice is due by Tue 2027-02-23
+
+    {search_prompt}
+    March 2027 has 3 meetings.
+
+    Planning Commission meets Tue 2027-03-02
+      Post by Tue 2027-02-23 (5 business days ahead)
+      Skipped Tue 2027-03-02  meeting day
+      Skipped Sun 2027-02-28  weekend
+      Skipped Sat 2027-02-27  weekend
+
+    Water Board meets Tue 2027-03-02
+      Post by Thu 2027-02-25 (3 business days ahead)
+      Skipped Tue 2027-03-02  meeting day
+      Skipped Sun 2027-02-28  weekend
+      Skipped Sat 2027-02-27  weekend
+
+    Planning Commission meets Tue 2027-03-16
+      Post by Tue 2027-03-09 (5 business days ahead)
+      Skipped Tue 2027-03-16  meeting day
+      Skipped Sun 2027-03-14  weekend
+      Skipped Sat 2027-03-13  weekend
+
+    {search_prompt}
+    April 2027 has 1 meeting.
+
+    Water Board meets Tue 2027-04-06
+      Post by Thu 2027-04-01 (3 business days ahead)
+      Skipped Tue 2027-04-06  meeting day
+      Skipped Sun 2027-04-04  weekend
+      Skipped Sat 2027-04-03  weekend
+
+    Warning: check 2027-05 too, as its first notice is due by Fri 2027-04-30
+
+    {search_prompt}
+
+    """
+  with_file(office, () => { expect session("2027-02\n2027-03\n2027-04\n") == expected })
+}
+
+test "the next month's warning goes by its meetings as they're moved and cancelled" with scenarios {
+  office = """
+    body City Council
+    notice 1
+    holiday every January 1 observed: New Year's Day
+    meeting every first Monday of the month or next business day
+    cancel 2027-11-01
+    complete 2027
+    """
+  expected = """
+    {search_prompt}
+    October 2027 has 1 meeting.
+
+    City Council meets Mon 2027-10-04
+      Post by Fri 2027-10-01 (1 business day ahead)
+      Skipped Mon 2027-10-04  meeting day
+      Skipped Sun 2027-10-03  weekend
+      Skipped Sat 2027-10-02  weekend
+
+    {search_prompt}
+    December 2027 has 1 meeting.
+
+    City Council meets Mon 2027-12-06
+      Post by Fri 2027-12-03 (1 business day ahead)
+      Skipped Mon 2027-12-06  meeting day
+      Skipped Sun 2027-12-05  weekend
+      Skipped Sat 2027-12-04  weekend
+
+    Warning: check 2028-01 too, as its first notice is due by Thu 2027-12-30
+
+    {search_prompt}
+
+    """
+  with_file(office, () => { expect session("2027-10\n2027-12\n") == expected })
+}
+
+fn next_month_warnings(month: Str) -> List<Text> {
+  session("{month}\n").lines().filter(line => line.starts_with("Warning")).map(line => copy line)
+}
+
+test "the next month's warning may give a day before this month, but looks no further ahead"
+    with scenarios {
+  with_file("body Council\nnotice 30\nmeeting 2027-03-02", () => {
+    expect next_month_warnings("2027-01").is_empty()
+    expect next_month_warnings("2027-02")
+      == ["Warning: check 2027-03 too, as its first notice is due by Tue 2027-01-19"]
+  })
+}
+
+test "a meeting with no deadline gives no warning and hides none, and 9999-12 has no next month"
+    with scenarios {
+  office = """
+    body Council
+    notice 30
+    meeting 0000-02-01
+    meeting 0000-02-15
+    body Board
+    notice 100
+    meeting 0000-03-01
+    meeting every December 1 from 9999-01-01
+    meeting every January 1
+    """
+  with_file(office, () => {
+    expect next_month_warnings("0000-01")
+      == ["Warning: check 0000-02 too, as its first notice is due by Tue 0000-01-04"]
+    expect next_month_warnings("0000-02").is_empty()
+    expect next_month_warnings("9999-11")
+      == ["Warning: check 9999-12 too, as its first notice is due by Wed 9999-07-14"]
+    expect next_month_warnings("9999-12").is_empty()
+  })
+}
+
 test "every answer is what it would be if the recurring days were typed as dated lines" (
   council: RecurringBody,
   board: RecurringBody,
