@@ -154,11 +154,17 @@ pub fn Question.answer(self, bodies: [Body], line: Str) -> Reply? {
       or reply.next == self and reply.lines.map(each => each.bytes) == [wording.not_a_date()]
   }
 
-  // A month gets the check of that month, unless a date is being asked for.
+  // A month gets the check of that month, unless a date is being asked for. It ends with a warning
+  // exactly when the next month's check has a deadline before that month's first day.
   claim if self is not :meeting_date(_) and YearMonth.parse(unicode.trim(line)) is some(month) {
     result is some(reply)
       and reply.lines.map(each => each.bytes)
         == wording.month_answer(bodies, month, schedule.check(bodies, month))
+          + if month.plus_months(1) is some(next) {
+            wording.look_ahead(next, schedule.check(bodies, next))
+          } else {
+            []
+          }
   }
 
   typed = unicode.trim(line)

@@ -1113,24 +1113,37 @@ fn model_answer(body: Body, meeting: Int, title: Str) -> (Int, Text) {
   (day, "{text}\n")
 }
 
-table ModelMonth | typed: Str | title: Str {
-  december       | "2027-12"  | "December 2027"
-  january        | "2028-01"  | "January 2028"
-  year_ago       | "2027-01"  | "January 2027"
+table ModelMonth | typed: Str | title: Str      | next: Str {
+  november       | "2027-11"  | "November 2027" | "2027-12"
+  december       | "2027-12"  | "December 2027" | "2028-01"
+  january        | "2028-01"  | "January 2028"  | "2028-02"
+  year_ago       | "2027-01"  | "January 2027"  | "2027-02"
 }
 
-fn model_month(bodies: [Body], month: ModelMonth) -> Text {
+// Returns the answers for a month's meetings, with the earliest deadline first.
+fn model_answers(bodies: [Body], month: Str) -> List<(Int, Text)> {
   var answers = List<(Int, Text)>()
   for body in bodies {
-    for meeting in dated_meetings(body).filter(each => "{each.date}".starts_with(month.typed)) {
+    for meeting in dated_meetings(body).filter(each => "{each.date}".starts_with(month)) {
       day = meeting.date.day_number() - day_date(0).day_number()
       answers.push(model_answer(body, day, meeting.title))
     }
   }
 
-  answers.sort_by(answer => answer.0)
+  answers.sorted_by(answer => answer.0)
+}
+
+fn model_month(bodies: [Body], month: ModelMonth) -> Text {
+  answers = model_answers(bodies, month.typed)
   plural = if answers.size == 1 { "" } else { "s" }
-  "{month.title} has {answers.size} meeting{plural}.\n\n{answers.map(answer => copy answer.1).join("")}"
+  var text = "{month.title} has {answers.size} meeting{plural}.\n\n"
+  for (_, answer) in answers { text += answer }
+  if model_answers(bodies, month.next).first() is some((due, _))
+      and not "{day_date(due)}".starts_with(month.next) {
+    text += "Warning: check {month.next} too, as its first notice is due by {model_day(due)}\n\n"
+  }
+
+  text
 }
 
 fn model_year(body: Body, year: Int) -> Text {

@@ -79,6 +79,13 @@ pub spec fn month_answer(bodies: [Body], month: YearMonth, notices: [Notice]) ->
     + notices.flat_map(notice => notice_answer(bodies, notice))
 }
 
+// The lines that end a month's answer, given the next month and the notices in its own check.
+pub spec fn look_ahead(next: YearMonth, notices: [Notice]) -> [[u8]] {
+  first = notices.filter_map(notice => notice.deadline?.date).min() else return []
+  if first >= next.first_day() { return [] }
+  ["Warning: check {next} too, as its first notice is due by " + day(first), ""]
+}
+
 pub spec fn holiday_line(holiday: Holiday) -> [u8] {
   start = "  " + day(holiday.date)
   if holiday.name.is_empty() { start } else { start + "  {holiday.name}" }
