@@ -24,9 +24,11 @@ None.
 12. A meeting is never moved off a business day, or past one. Only a recurring line that says
     `or next business day` moves any.
 13. A file that was accepted before meetings could be moved gives the same answers as it did then,
-    except where rule 14 says otherwise.
+    except where rules 14 and 15 say otherwise.
 14. No file is accepted in which a recurring holiday has a month and day, no `observed` before its colon,
     and those letters in its name, in any case, unless that name is in quotes.
+15. A month's check warns of the next month exactly when that month's check has a deadline before its
+    first day.
 
 ## Other rules
 - Weekends are Saturday and Sunday, for every body.
@@ -54,6 +56,8 @@ None.
 - A meeting belongs to the month in which it's held, even if its deadline, or the day that it was moved
   from, is in an earlier one. Meetings with the same deadline keep the file's order, and one with no
   deadline comes first.
+- The warning about the next month is followed by an empty line, and its date may be before this month
+  too. A meeting with no deadline never causes one, and 9999-12 has no next month.
 - A month's check compares nothing with today's date, and nothing records when a notice went up.
 - A search matches the typed letters in order, whatever their case or accents, and its words in any
   order. Every match is listed, best first, and even a single match has to be picked.

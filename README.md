@@ -29,6 +29,15 @@ deadline first:
 
     echo 2027-02 | tmp/main examples/county.txt
 
+If a notice for the next month is due before that month begins, the answer ends with a warning, which
+gives the earliest such deadline of any body:
+
+    Warning: check 2027-03 too, as its first notice is due by Thu 2027-02-25
+
+**It looks only one month ahead.** If a long requirement or a closure puts a deadline two months before
+its meeting, the month in which it's due says nothing of it. Warnings about the next month's holidays are
+only in that month's own check.
+
 To see a body's holidays for a year, type `holidays 2027` where its meeting's date is asked for:
 
     Water Board has 2 holidays in 2027.
@@ -142,6 +151,7 @@ and a meeting that should move can have the wrong date.
   deadline. Each appears once, with the first of these reasons that's true: the meeting day, a holiday,
   the weekend.
 - Declaring more holidays, or requiring more days, never makes a deadline later.
+- A body's later meeting is never due sooner than its earlier one.
 
 **Recurring lines,** in every year:
 - A line gives exactly the days that it describes, within its `from` and `until`.
@@ -168,6 +178,8 @@ and a meeting that should move can have the wrong date.
 - It has every meeting of that month that isn't cancelled, and no other. Each deadline is worked out from
   the meeting's own body alone, so no other body's holidays affect it.
 - The earliest deadline comes first, after any meeting that has none. Ties keep the file's order.
+- It warns of the next month exactly when that month's check has a deadline before its first day, and
+  gives the earliest one.
 
 **The file,** whenever it's accepted:
 - No line was passed over. Each is blank, a comment, a `body` line, or a `notice`, `holiday`, `meeting`,

@@ -89,7 +89,12 @@ fn list_holidays(body: Body, year: Year) -> Reply {
 }
 
 fn check_month(bodies: [Body], month: YearMonth) -> Reply {
-  Reply { lines: report.month_lines(bodies, month, schedule.check(bodies, month)), next: :search }
+  var lines = report.month_lines(bodies, month, schedule.check(bodies, month))
+  if month.plus_months(1) is some(next) {
+    lines.append(report.look_ahead_lines(next, schedule.first_due(bodies, next)))
+  }
+
+  Reply { lines, next: :search }
 }
 
 // True if the reply prints a list, and each of its numbers will pick the body that's named beside
@@ -161,7 +166,7 @@ pub fn Question.answer(self, bodies: [Body], line: Str) -> Reply? {
       and reply.lines.map(each => each.bytes)
         == wording.month_answer(bodies, month, schedule.check(bodies, month))
           + if month.plus_months(1) is some(next) {
-            wording.look_ahead(next, schedule.check(bodies, next))
+            wording.look_ahead(next, schedule.first_due(bodies, next))
           } else {
             []
           }

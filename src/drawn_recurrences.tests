@@ -29,9 +29,10 @@ type Line =
 type Lines = List<Line> where it.size <= 8
 pub data RecurringBody { requirement: FewDays, lines: Lines, is_complete: Bool }
 
-// Only these months are typed out, so a test can ask about 2027 and 2028.
+// Only these months are typed out, so a test can ask about 2027 and 2028. A month's check looks
+// at the next month, whose last meetings may move into the one after.
 fn typed_months() -> List<YearMonth> {
-  YearMonth { year: 2026, month: 1 }.through(YearMonth { year: 2029, month: 1 })
+  YearMonth { year: 2026, month: 1 }.through(YearMonth { year: 2029, month: 2 })
 }
 
 // A date that has the form's month and day, if it's of that kind.
@@ -118,7 +119,7 @@ fn Line.holidays(self) -> List<Date> {
 // A drawn body that's closed through all of the last typed month never opens again.
 fn put_off(day: Date, holidays: Set<Date>) -> Date {
   var later = day
-  while later <= date("2029-01-31") {
+  while later <= date("2029-02-28") {
     if later.weekday() <= 5 and not holidays.has(later) { return later }
     later = moved(later, 1)
   }

@@ -179,6 +179,8 @@ test "a month lists its meetings, with the earliest deadline first" with scenari
       Skipped Sun 2027-01-17  weekend
       Skipped Sat 2027-01-16  weekend
 
+    Warning: check 2027-02 too, as its first notice is due by Wed 2027-01-27
+
     {search_prompt}
 
     """
@@ -620,6 +622,8 @@ test "a month may have no meetings or two from one line, and a year one holiday 
     {search_prompt}
     October 2027 has 0 meetings.
 
+    Warning: check 2027-11 too, as its first notice is due by Fri 2027-10-29
+
     {search_prompt}
     November 2027 has 2 meetings.
 
@@ -706,6 +710,8 @@ test "a line that says so is moved for its own body's holiday, and a typed date 
       Skipped Sun 2027-09-05  weekend
       Skipped Sat 2027-09-04  weekend
 
+    Warning: check 2027-10 too, as its first notice is due by Wed 2027-09-29
+
     {search_prompt}
     October 2027 has 2 meetings.
 
@@ -720,6 +726,8 @@ test "a line that says so is moved for its own body's holiday, and a typed date 
       Skipped Mon 2027-10-04  meeting day
       Skipped Sun 2027-10-03  weekend
       Skipped Sat 2027-10-02  weekend
+
+    Warning: check 2027-11 too, as its first notice is due by Wed 2027-10-27
 
     {picking("City Council")}
     City Council meets Mon 2027-09-06

@@ -98,6 +98,17 @@ pub fn month_lines(bodies: [Body], month: YearMonth, notices: [Notice]) -> List<
   lines
 }
 
+// A clerk who checks each month as it begins would otherwise see such a deadline too late.
+pub fn look_ahead_lines(next: YearMonth, first_due: Date?) -> List<Text> {
+  claim result.map(line => line.bytes) == wording.look_ahead(next, first_due)
+
+  if first_due is some(due) and due < next.first_day() {
+    ["Warning: check {next} too, as its first notice is due by {day_text(due)}", ""]
+  } else {
+    []
+  }
+}
+
 pub fn year_lines(body: Body, year: Year, holidays: [Holiday]) -> List<Text> {
   claim result.map(line => line.bytes) == wording.year_answer(body, year, holidays)
 

@@ -1,7 +1,7 @@
 // Checks all the meetings of a month at once.
-import time { YearMonth }
+import time { Date, YearMonth }
 import ./bodies { Body, Meeting, is_held_in }
-import ./deadlines { Deadline, deadline }
+import ./deadlines { Deadline, deadline, later_is_never_due_sooner }
 
 // A notice that has to be posted. `body` is a position in the list of bodies.
 pub data Notice { body: Size, meeting: Meeting, deadline: Deadline? }
@@ -111,4 +111,52 @@ pub fn check(bodies: [Body], month: YearMonth) -> List<Notice> {
 
   notices.sort_by(notice => notice.urgency())
   notices
+}
+
+// A later meeting is never due sooner, so only the first one that has a deadline is counted.
+fn first_due_for(body: Body, month: YearMonth) -> Date? {
+  claim if result is some(first) {
+    any meeting in body.typed_out(month) { deadline(body, meeting.date)?.date == first }
+  }
+
+  claim every meeting in body.typed_out(month) {
+    if deadline(body, meeting.date) is some(due) { result is some(first) and first <= due.date }
+  }
+
+  meetings = body.meetings_in(month)
+  for day in 1..32 {
+    invariant every each in meetings {
+      if each.date.day < day { deadline(body, each.date) is none }
+    }
+
+    meeting = meetings.first_where(each => each.date.day == day) else continue
+    if deadline(body, meeting.date) is some(due) {
+      prove every each in meetings {
+        if deadline(body, each.date) is some(other) { due.date <= other.date }
+      } by {
+        later_is_never_due_sooner(body, meeting.date, each.date)
+      }
+
+      return due.date
+    }
+  }
+
+  none
+}
+
+// Returns the earliest deadline in the month's check, without the cost of making that check.
+pub fn first_due(bodies: [Body], month: YearMonth) -> Date? {
+  claim if check(bodies, month) returns notices {
+    if result is some(first) {
+      any notice in notices { notice.deadline?.date == first }
+    }
+  }
+
+  claim if check(bodies, month) returns notices {
+    every notice in notices {
+      if notice.deadline is some(due) { result is some(first) and first <= due.date }
+    }
+  }
+
+  bodies.filter_map(body => first_due_for(body, month)).min()
 }

@@ -79,9 +79,9 @@ pub spec fn month_answer(bodies: [Body], month: YearMonth, notices: [Notice]) ->
     + notices.flat_map(notice => notice_answer(bodies, notice))
 }
 
-// The lines that end a month's answer, given the next month and the notices in its own check.
-pub spec fn look_ahead(next: YearMonth, notices: [Notice]) -> [[u8]] {
-  first = notices.filter_map(notice => notice.deadline?.date).min() else return []
+// The lines that end a month's answer, given the next month and the earliest deadline in its check.
+pub spec fn look_ahead(next: YearMonth, first_due: Date?) -> [[u8]] {
+  first = first_due else return []
   if first >= next.first_day() { return [] }
   ["Warning: check {next} too, as its first notice is due by " + day(first), ""]
 }

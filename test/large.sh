@@ -106,8 +106,9 @@ expect_lines 5000 'meets Mon 2027-11-29: Regular session$'
 # A body that first opens on the calendar's last day holds every Monday's meeting then.
 printf 'body Late\nnotice 1\nmeeting every Monday or next business day\n' > office
 printf 'holiday every %s until 9999-12-30\n' Monday Tuesday Wednesday Thursday Friday >> office
-printf '2027-11\n9999-12\n' | "$PROGRAM" office > out
+printf '2027-11\n9999-11\n9999-12\n' | "$PROGRAM" office > out
 expect_lines 1 '^November 2027 has 0 meetings.$'
+expect_lines 0 'Warning'
 expect_lines 521775 '^Late meets Fri 9999-12-31$'
 expect_lines 521775 'No deadline'
 
@@ -123,3 +124,18 @@ awk 'BEGIN {
 printf '2027-11\n' | "$PROGRAM" office > out
 expect_lines 10000 'meets Mon 2027-11-0[18]$'
 expect_lines 15000 'meets Sun 2027-11-[12][418]$'
+
+# There are 5,000 bodies that close for July and August, so September begins with 45,000 meetings.
+# One body's notices are due a day before the others'.
+awk 'BEGIN {
+  split("Monday Tuesday Wednesday Thursday Friday", weekdays, " ")
+  for (body = 1; body <= 5000; body++) {
+    printf "body District %d Board\nnotice %d\n", body, body == 4321 ? 3 : 2
+    print "meeting every Monday or next business day"
+    for (at = 1; at <= 5; at++) printf "holiday every %s from 2027-07-01 until 2027-08-31\n", weekdays[at]
+  }
+}' > office
+
+printf '2027-08\n' | "$PROGRAM" office > out
+expect_lines 1 '^August 2027 has 0 meetings.$'
+expect_lines 1 '^Warning: check 2027-09 too, as its first notice is due by Mon 2027-06-28$'
