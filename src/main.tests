@@ -283,6 +283,55 @@ test "each body is warned of its own unmarked years, with or without holidays" w
   with_file(office, () => { expect session("2028-01\n") == expected })
 }
 
+test "a meeting on January 1 is warned of its own year, whether it's listed or typed"
+    with scenarios {
+  office = """
+    body City Council
+    notice 3
+    meeting every first Monday of the month or next business day
+    complete 2028
+    body Water Board
+    notice 2
+    meeting 2029-01-01
+    complete 2028
+    complete 2029
+    """
+  expected = """
+    {search_prompt}
+    January 2029 has 2 meetings.
+
+    City Council meets Mon 2029-01-01
+      Post by Wed 2028-12-27 (3 business days ahead)
+      Skipped Mon 2029-01-01  meeting day
+      Skipped Sun 2028-12-31  weekend
+      Skipped Sat 2028-12-30  weekend
+      Warning: this body's holidays for 2029 are not marked complete
+
+    Water Board meets Mon 2029-01-01
+      Post by Thu 2028-12-28 (2 business days ahead)
+      Skipped Mon 2029-01-01  meeting day
+      Skipped Sun 2028-12-31  weekend
+      Skipped Sat 2028-12-30  weekend
+
+    Warning: check 2029-02 too, as its first notice is due by Wed 2029-01-31
+
+    {search_prompt}
+      1. City Council
+    {pick_prompt}
+    Meeting date for City Council (YYYY-MM-DD):
+    City Council meets Mon 2029-01-01
+      Post by Wed 2028-12-27 (3 business days ahead)
+      Skipped Mon 2029-01-01  meeting day
+      Skipped Sun 2028-12-31  weekend
+      Skipped Sat 2028-12-30  weekend
+      Warning: this body's holidays for 2029 are not marked complete
+
+    {search_prompt}
+
+    """
+  with_file(office, () => { expect session("2029-01\ncity\n1\n2029-01-01\n") == expected })
+}
+
 test "each question is printed before its answer is read" with scenarios {
   with_file(county, () => {
     process = start_command("county")
