@@ -1144,7 +1144,7 @@ fn model_day(day: Int) -> Text { "{model_weekdays[day.floor_mod(7)]} {day_date(d
 
 // Returns a meeting's deadline, and the text that gives it.
 fn model_answer(body: Body, meeting: Int, title: Str) -> (Int, Text) {
-  var day = meeting, left = body.requirement, years = List<Int>()
+  var day = meeting, left = body.requirement, years: List<Int> = [day_date(meeting).year]
   var skipped = "  Skipped {model_day(meeting)}  meeting day\n"
   while left > 0 {
     day -= 1

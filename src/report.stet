@@ -31,10 +31,12 @@ fn warning(year: Int) -> Text {
 pub fn deadline_lines(body: Body, meeting: Meeting, deadline: Deadline?) -> List<Text> {
   claim result.map(line => line.bytes) == wording.answer(body, meeting, deadline)
 
-  // No day is counted in silence, unless the office has said that its year's holidays are all in.
+  // A missing holiday could change the deadline, or move the meeting. So no day from one through
+  // the other is relied on in silence, unless the office has said that its year's holidays are all
+  // in.
   claim if deadline is some(due) {
     every day: Date {
-      if due.date <= day < meeting.date and not body.complete_years.has(day.year) {
+      if due.date <= day <= meeting.date and not body.complete_years.has(day.year) {
         result.map(line => line.bytes).has(wording.warning(day.year))
       }
     }

@@ -6,7 +6,7 @@ type NearbyYear = Int where 2024 <= it <= 2028
 type DaysFromNewYear = Int where -3 <= it <= 6
 type UpToThreeYears = Int where 1 <= it <= 780
 
-test "a year gets a warning if the count has a day in it and it isn't marked, holidays or not" (
+test "each unmarked year from the deadline through the meeting gets a warning, holidays or not" (
   declared: List<NearbyYear>,
   marked: List<NearbyYear>,
   offset: DaysFromNewYear,
@@ -24,7 +24,7 @@ test "a year gets a warning if the count has a day in it and it isn't marked, ho
   due = deadlines.deadline(body, meeting) else panic("there's a deadline")
 
   var expected = List<Text>()
-  for number in due.date.day_number()..meeting.day_number() {
+  for number in due.date.day_number()..=meeting.day_number() {
     year = Date.from_day_number(number).year
     if not marked.any(each => each == year) {
       expected.push_unique("  Warning: this body's holidays for {year} are not marked complete")

@@ -42,10 +42,9 @@ pub spec fn skipped_line(skipped: Skipped) -> [u8] {
   }
 }
 
-// The years that a count passes through, from the deadline up to the day before the meeting.
+// The years whose holidays an answer relies on, from the deadline through the meeting day.
 pub spec fn counted_years(due: Date, meeting: Date) -> [Int] {
-  is_new_years_day = meeting.month == 1 and meeting.day == 1
-  range_list(due.year, if is_new_years_day { meeting.year } else { meeting.year + 1 })
+  range_list(due.year, meeting.year + 1)
 }
 
 pub spec fn warning(year: Int) -> [u8] {
