@@ -16,7 +16,7 @@ None.
    That can't cover a well-formed line that says the wrong thing, or days in words or inside quotes.
 8. No file is accepted that has a digit in a holiday's name or a meeting's title, unless that name is in
    quotes.
-9. A deadline comes without a warning only if every year that its count passes through is marked
+9. A deadline comes without a warning only if every year from it through the meeting day is marked
    complete for that body. A recurring line never marks one.
 10. Every answer is what it would be if each recurring day, except cancelled meetings, had been typed as
     a dated line, at that line's place and earliest first. A moved meeting is typed with its new date.
@@ -24,7 +24,7 @@ None.
 12. A meeting is never moved off a business day, or past one. Only a recurring line that says
     `or next business day` moves any.
 13. A file that was accepted before meetings could be moved gives the same answers as it did then,
-    except where rules 14 and 15 say otherwise.
+    except where rules 9, 14 and 15 say otherwise.
 14. No file is accepted in which a recurring holiday has a month and day, no `observed` before its colon,
     and those letters in its name, in any case, unless that name is in quotes.
 15. A month's check warns of the next month exactly when that month's check has a deadline before its
@@ -46,8 +46,6 @@ None.
   business day after it, however far off, or stays if the calendar has none. Meetings that land on one
   day are all listed.
 - `from`, `until` and `cancel` go by the day that a line gives, before any move.
-- A moved meeting is warned of like any other, for the years that its count passes through. So one that
-  lands on January 1 gets no warning for the new year, whose holidays can't change its deadline.
 - `cancel` removes only recurring meetings, and is refused if the body's recurring lines give none on
   that day. That's looked for, like a missing `notice` line, once every line has been read.
 - `holidays YYYY` is written in lower case, and lists a year only where a meeting's date is asked for.

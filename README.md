@@ -128,8 +128,8 @@ lines, which would end that body's warnings.
 
 **Only declared holidays count.** A dated one that falls on a weekend needs another line for its observed
 day. Check a year's list, and then add that year's `complete` line, since recurring lines never mark one.
-It never changes a deadline, but until it's there, an answer whose count passes through that year ends
-with a warning:
+It never changes a deadline, but until it's there, an answer ends with a warning if that year has any day
+from the deadline through the meeting day itself:
 
       Warning: this body's holidays for 2027 are not marked complete
 
@@ -203,8 +203,7 @@ and a meeting that should move can have the wrong date.
 - The answer to a date or a month gives the body, dates, weekdays and reasons that were worked out, with
   none added or left out.
 - A deadline's answer warns of exactly those years that aren't marked complete for that body, from the
-  deadline up to the day before the meeting, earliest first. So a meeting on January 1 gets no warning
-  for the new year, even if entering that day's holiday would move it.
+  deadline through the meeting day, earliest first.
 - A conversation that ends normally has printed each question and reply, whole and in order, and
   nothing else.
 

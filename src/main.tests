@@ -199,7 +199,8 @@ fn warned_years(meeting: Str) -> List<Text> {
 test "a count through a year that isn't marked complete comes with a warning" with scenarios {
   with_file(county, () => {
     expect warned_years("2027-06-15").is_empty()
-    expect warned_years("2028-01-01").is_empty()
+    expect warned_years("2027-12-31").is_empty()
+    expect warned_years("2028-01-01") == ["2028"]
     expect warned_years("2028-01-04") == ["2028"]
     expect warned_years("2027-01-04") == ["2026"]
     expect warned_years("2030-01-02") == ["2029", "2030"]
@@ -254,6 +255,7 @@ test "each body is warned of its own unmarked years, with or without holidays" w
       Post by Tue 2027-12-28 (3 business days ahead)
       Skipped Sat 2028-01-01  meeting day
       Skipped Fri 2027-12-31  holiday: New Year's Day (observed)
+      Warning: this body's holidays for 2028 are not marked complete
 
     City Council meets Tue 2028-01-04
       Post by Wed 2027-12-29 (3 business days ahead)

@@ -58,15 +58,13 @@ pub fn deadline_lines(body: Body, meeting: Meeting, deadline: Deadline?) -> List
     lines.push("  Skipped {day_text(day.date)}  {reason_text(day.reason)}")
   }
 
-  eve = meeting.date.plus_days(-1) else panic("a deadline comes before its meeting")
-  prove range_list(due.date.year, eve.year + 1) == wording.counted_years(due.date, meeting.date)
-  years = body.unmarked_years(due.date.year, eve.year)
+  years = body.unmarked_years(due.date.year, meeting.date.year)
   prove every day: Date {
-    if due.date <= day < meeting.date { due.date.year <= day.year <= eve.year }
+    if due.date <= day <= meeting.date { due.date.year <= day.year <= meeting.date.year }
   }
 
   prove every day: Date {
-    if due.date <= day < meeting.date and not body.complete_years.has(day.year) {
+    if due.date <= day <= meeting.date and not body.complete_years.has(day.year) {
       years.has(day.year)
     }
   }

@@ -42,11 +42,6 @@ pub spec fn skipped_line(skipped: Skipped) -> [u8] {
   }
 }
 
-// The years whose holidays an answer relies on, from the deadline through the meeting day.
-pub spec fn counted_years(due: Date, meeting: Date) -> [Int] {
-  range_list(due.year, meeting.year + 1)
-}
-
 pub spec fn warning(year: Int) -> [u8] {
   "  Warning: this body's holidays for " + signed_decimal(year) + " are not marked complete"
 }
@@ -60,7 +55,7 @@ pub spec fn answer(body: Body, meeting: Meeting, deadline: Deadline?) -> [[u8]] 
 
   [heading(body, meeting), "  Post by " + day(due.date) + " (" + requirement(body) + " ahead)"]
     + due.skipped.map(skipped_line)
-    + counted_years(due.date, meeting.date)
+    + range_list(due.date.year, meeting.date.year + 1)
       .filter(year => not body.complete_years.has(year))
       .map(warning)
 }
