@@ -118,6 +118,52 @@ test "a body is found though its name, or the search, was pasted" with scenarios
   })
 }
 
+test "a body whose whole name is typed is number 1, and still has to be picked" with scenarios {
+  office = """
+    body Ward 1 District 2
+    notice 2
+    complete 2027
+    body Ward 2 District 2
+    notice 5
+    complete 2027
+    body Forest Lake Council
+    notice 1
+    body Lake Forest Council
+    notice 2
+    """
+  expected = """
+    {search_prompt}
+      1. Ward 2 District 2
+      2. Ward 1 District 2
+    {pick_prompt}
+    Meeting date for Ward 2 District 2 (YYYY-MM-DD):
+    Ward 2 District 2 meets Tue 2027-03-16
+      Post by Tue 2027-03-09 (5 business days ahead)
+      Skipped Tue 2027-03-16  meeting day
+      Skipped Sun 2027-03-14  weekend
+      Skipped Sat 2027-03-13  weekend
+
+    {search_prompt}
+      1. Lake Forest Council
+      2. Forest Lake Council
+    {pick_prompt}
+    Meeting date for Lake Forest Council (YYYY-MM-DD):
+    Lake Forest Council meets Tue 2027-03-16
+      Post by Fri 2027-03-12 (2 business days ahead)
+      Skipped Tue 2027-03-16  meeting day
+      Skipped Sun 2027-03-14  weekend
+      Skipped Sat 2027-03-13  weekend
+      Warning: this body's holidays for 2027 are not marked complete
+
+    {search_prompt}
+
+    """
+  with_file(office, () => {
+    expect session("Ward 2 District 2\n1\n2027-03-16\nlake  FOREST council\n1\n2027-03-16\n")
+      == expected
+  })
+}
+
 test "a number picks from the latest list" with scenarios {
   with_file(county, () => {
     expect session("city\nboard\n1\n").ends_with("for Water Board (YYYY-MM-DD):\n")
