@@ -108,6 +108,13 @@ spec fn is_menu(reply: Reply, bodies: [Body]) -> Bool {
     }
 }
 
+// True if what's typed has no other meaning at this question.
+spec fn is_search(asked: Question, typed: Str) -> Bool {
+  not typed.equals_no_case_ascii("quit")
+    and YearMonth.parse(typed) is none
+    and (asked is :search or asked is :pick(_) and not typed.is_empty() and not is_number(typed))
+}
+
 // Returns none if the clerk has finished.
 pub fn Question.answer(self, bodies: [Body], line: Str) -> Reply? {
   // A list can only be picked from if this reply prints it, or it was already waiting for a pick.
@@ -127,6 +134,18 @@ pub fn Question.answer(self, bodies: [Body], line: Str) -> Reply? {
       or self is :pick(matches)
         and unicode.trim(line).to_int() is some(number)
         and 1 <= number <= matches.size
+  }
+
+  // A search for a body's whole name lists the body of that name first.
+  claim if is_search(self, unicode.trim(line)) {
+    every body in bodies {
+      if look_alikes.name_key(body.name) == look_alikes.name_key(unicode.trim(line)) {
+        result is some(reply)
+          and is_menu(reply, bodies)
+          and reply.next is :pick([first, ..])
+          and look_alikes.name_key(bodies[first].name) == look_alikes.name_key(body.name)
+      }
+    }
   }
 
   // A date gets the deadline of the body that was picked, for that date.

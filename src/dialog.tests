@@ -29,3 +29,34 @@ test "any name is found by typing it, in either case" (letters: Text) {
 test "a letter whose capital has an apostrophe is found by that capital" {
   expect found(["ŉ Raad"], unicode.upper("ŉ Raad")) == [0]
 }
+
+// These are few, so that names often have the same words, or differ only by an accent.
+table Word | text: Str {
+  lake     | "Lake"
+  lakes    | "Lakes"
+  plain    | "Foret"
+  accented | "Forêt"
+  one      | "1"
+  two      | "2"
+  pasted   | "Mayor’s"
+}
+
+type Words = List<Word> where 1 <= it.size <= 3
+type Names = List<Words> where it.size <= 12
+
+test "a whole name is listed first, and the other matches keep their order" (drawn: Names) {
+  var names = List<Text>()
+  for words in drawn { names.push_unique(words.map(word => word.text).join(" ")) }
+
+  keys = names.map(name => look_alikes.name_key(name))
+  for at, name in names {
+    others = fuzzy.query(keys[at]).best_match_indexes(keys, keys.size).filter(body => body != at)
+    for typed in [
+      copy name,
+      unicode.upper(name),
+      " {name.replace(" ", " \u{a0}").replace("’", "'")} ",
+    ] {
+      expect found(names.map(each => each[..]), typed) == [Size(at)] + others
+    }
+  }
+}
