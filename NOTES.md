@@ -24,11 +24,13 @@ None.
 12. A meeting is never moved off a business day, or past one. Only a recurring line that says
     `or next business day` moves any.
 13. A file that was accepted before meetings could be moved gives the same answers as it did then,
-    except where rules 9, 14 and 15 say otherwise.
+    except where rules 9 and 14 to 16 say otherwise.
 14. No file is accepted in which a recurring holiday has a month and day, no `observed` before its colon,
     and those letters in its name, in any case, unless that name is in quotes.
 15. A month's check warns of the next month exactly when that month's check has a deadline before its
     first day.
+16. A search for a body's whole name lists that body first. Names are compared as when looking for
+    repeated ones.
 
 ## Other rules
 - Weekends are Saturday and Sunday, for every body.
@@ -59,7 +61,8 @@ None.
 - A month's check compares nothing with today's date, and nothing records when a notice went up.
 - A search matches the typed letters in order, whatever their case or accents, and its words in any
   order. Every match is listed, best first, and even a single match has to be picked.
-- `quit` and a month are never searched for. Nor is a number, while a list is waiting for a pick.
+- `quit` and a month are never searched for. Nor is a number, while a list is waiting for a pick. That
+  holds even if it's a body's whole name.
 - A number that isn't in the list, or a date that isn't real, is asked for again.
 - Dates run from 0000-01-01 to 9999-12-31. A count that would pass the first of those gives "No deadline".
   A day outside them has no observed day and no day after, so 9999-12-31 isn't observed for January 1.

@@ -24,6 +24,8 @@ Type part of a body's name, pick its number, and give the meeting's date:
       Skipped Sun 2027-01-17  weekend
       Skipped Sat 2027-01-16  weekend
 
+If you type a body's whole name, whatever its case and spacing, that body is number 1.
+
 Type a month instead, to get the same for every meeting that's scheduled in it, with the earliest
 deadline first:
 
@@ -195,6 +197,8 @@ and a meeting that should move can have the wrong date.
 
 **The conversation:**
 - It only begins once a file has been accepted, and it uses that file's bodies.
+- A search for a body's whole name lists a body of that name first. Names are compared as they are when
+  looking for repeated ones. That comparison is only tested, and so is refusing a repeated name.
 - A number picks the body whose name was printed beside it, and nothing else picks a body. The date is
   asked for under that name, and is counted for that body. Anything that isn't a real date gets no
   deadline.
@@ -221,7 +225,7 @@ are about the calls that return.
   names are in the file's order.
 - Refusing a control character, a meeting that's `observed`, a holiday's name that says `observed` in
   place of its line, or a body's name that's repeated or holds a date.
-- Which bodies a search lists, and in what order.
+- Which other bodies a search lists, and in what order.
 - Reading the command line and the typed lines, `quit`, going back, asking again after a bad number or
   date, and which question follows an answer.
 

@@ -31,9 +31,16 @@ fn search(bodies: [Body], typed: Str) -> Reply {
   claim result.next is :search or is_menu(result, bodies)
 
   // A key is in lower case. A capital letter would make the query match case.
-  query = fuzzy.query(look_alikes.name_key(typed))
+  typed_key = look_alikes.name_key(typed)
   keys = bodies.map(body => look_alikes.name_key(body.name))
-  matches = query.best_match_indexes(keys, bodies.size)
+  var matches = fuzzy.query(typed_key).best_match_indexes(keys, bodies.size)
+
+  // A fuzzy match ignores accents and the order of words, so another name can score as well.
+  if keys.find(typed_key) is some(named) {
+    matches.retain(body => body != named)
+    matches.insert(0, named)
+  }
+
   if matches.is_empty() {
     return Reply { lines: ["No body matches that."], next: :search }
   }
