@@ -470,6 +470,23 @@ test "a complete line with two years is refused" with scenarios {
   })
 }
 
+test "two files that each begin with a byte-order mark can be joined" with scenarios {
+  first = "\u{feff}body City Council\nnotice 3\n"
+  second = "\u{feff}# The second file.\n\u{feff}body Water Board\nnotice 2\ncomplete 2027\n"
+  expected = """
+    {picking("Water Board")}
+    Water Board meets Tue 2027-03-16
+      Post by Fri 2027-03-12 (2 business days ahead)
+      Skipped Tue 2027-03-16  meeting day
+      Skipped Sun 2027-03-14  weekend
+      Skipped Sat 2027-03-13  weekend
+
+    {search_prompt}
+
+    """
+  with_file(first + second, () => { expect session("water\n1\n2027-03-16\n") == expected })
+}
+
 test "an empty or missing file is refused" with scenarios {
   with_file("# To do\n", () => {
     expect run_command("county") == refusal("the file has no bodies")
