@@ -5,10 +5,11 @@ import unicode
 import ./bodies { Body }
 import ./recurrence { Days, Pattern, Place, Placed, Recurrence, Weekday }
 
-pub spec fn lines_of(contents: [u8]) -> [[u8]] {
-  has_byte_order_mark = contents.starts_with([0xef, 0xbb, 0xbf])
-  (if has_byte_order_mark { contents[3..] } else { contents }).parts('\n')
+pub spec fn without_byte_order_mark(line: [u8]) -> [u8] {
+  if line.starts_with([0xef, 0xbb, 0xbf]) { line[3..] } else { line }
 }
+
+pub spec fn lines_of(contents: [u8]) -> [[u8]] { contents.parts('\n').map(without_byte_order_mark) }
 
 pub spec fn trimmed(line: [u8]) -> [u8] {
   opaque

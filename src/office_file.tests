@@ -474,6 +474,27 @@ test "each body is read as it was written, whatever the order and layout of its 
   expect parse("{start}{file_lines(office).join("\n")}{end}") == meant_bodies(office)
 }
 
+test "a byte-order mark at the start of any line changes nothing, even if there's a mistake" (
+  office: DrawnOffice,
+  marked: List<u8>,
+) {
+  lines = file_lines(office) + [""]
+  var contents = ""
+  for at, line in lines {
+    mark = if marked.any(number => Int(number) % lines.size == at) { "\u{feff}" } else { "" }
+    contents += "{mark}{line}\n"
+  }
+
+  expect parse(contents) == meant_bodies(office)
+  expect mistake("{contents}\u{feff}holiday 2027-02-29") == (lines.size + 1, :bad_date)
+}
+
+test "only one mark is passed over, and only at the very start of a line" {
+  above = each("", "body A\nnotice 1\n")
+  start = each("\u{feff}\u{feff}", " \u{feff}")
+  expect mistake("{above}{start}body B\nnotice 1") == (above.count("\n") + 1, :unknown_word)
+}
+
 table BadLine  | text: Str                                | problem: Problem {
   misspelled   | "holliday 2027-12-24"                    | :unknown_word
   capitalized  | "Holiday 2027-12-24"                     | :unknown_word
