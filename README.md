@@ -53,7 +53,8 @@ the input.
 ## The file of bodies
 
 It's UTF-8 text, which the program only reads, once, as it starts. So start it again after an edit.
-The lines below a `body` line belong to that body alone.
+One byte-order mark at the very start of any line is passed over, so files that begin with one can be
+joined. The lines below a `body` line belong to that body alone.
 
     # A comment has a line to itself.
     body City Council
@@ -184,8 +185,8 @@ and a meeting that should move can have the wrong date.
   gives the earliest one.
 
 **The file,** whenever it's accepted:
-- No line was passed over. Each is blank, a comment, a `body` line, or a `notice`, `holiday`, `meeting`,
-  `cancel` or `complete` line that's below one.
+- No line was passed over. After any byte-order mark, each is blank, a comment, a `body` line, or a
+  `notice`, `holiday`, `meeting`, `cancel` or `complete` line that's below one.
 - Each body has exactly the name, the requirement, the holiday dates, the meeting dates, the cancelled
   days and the complete years that its own lines give.
 - A line's days come from the date after its first word, or from all the words between `every` and its

@@ -6,6 +6,7 @@ import ./bodies { Body }
 import ./recurrence { Days, Pattern, Place, Placed, Recurrence, Weekday }
 
 pub spec fn without_byte_order_mark(line: [u8]) -> [u8] {
+  opaque
   if line.starts_with([0xef, 0xbb, 0xbf]) { line[3..] } else { line }
 }
 

@@ -74,6 +74,13 @@ type Draft {
 
 const byte_order_mark: [u8; 3] = [0xef, 0xbb, 0xbf]
 
+// Any line may have one, since files that have been joined may each have begun with one.
+fn without_byte_order_mark(line: [u8]) -> [u8] {
+  claim result == meaning.without_byte_order_mark(line)
+
+  line.strip_prefix(byte_order_mark) else line
+}
+
 // Returns a holiday's name or a meeting's title, as it's to be printed.
 fn parse_name(written: Str) -> Text {
   if look_alikes.between_quotes(written) is some(name) {
@@ -268,8 +275,9 @@ pub fn parse(contents: [u8]) -> List<Body> {
   }
 
   var drafts = List<Draft>(), names = Set<Text>(), line_number = 0
-  for line in (contents.strip_prefix(byte_order_mark) else contents).split('\n') {
-    invariant 0 <= line_number <= lines.size and _rest.remaining() == lines[line_number..]
+  for written in contents.split('\n') {
+    invariant 0 <= line_number <= lines.size
+      and _rest.remaining() == contents.parts('\n')[line_number..]
     invariant every at in 0..line_number { meaning.is_understood(lines, at) }
     invariant every at in 0..line_number { not meaning.may_hide_a_day(lines[at]) }
     invariant drafts.size == meaning.sections(lines[..line_number]).size
@@ -282,6 +290,8 @@ pub fn parse(contents: [u8]) -> List<Body> {
       meaning.gives_name(meaning.body_lines(lines[..line_number])[index], draft.name)
     }
 
+    line = without_byte_order_mark(written)
+    prove line == lines[line_number]
     line_number += 1
     {
       match parse_line(line) {
@@ -313,6 +323,10 @@ pub fn parse(contents: [u8]) -> List<Body> {
           prove meaning.cancels_in(section + [line])
             == meaning.cancels_in(section) + if detail is :cancel(date) { [date] } else { [] }
           draft.add(detail, line_number)
+          prove every date: Date {
+            draft.holidays.has(date) == meaning.is_holiday_in(section + [line], date)
+          }
+
           prove draft.is_read_from(section + [line])
         }
       }
