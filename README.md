@@ -123,11 +123,18 @@ between them. Those two aren't printed, and `""` is no name. Any other name is p
 A body's name needs no quotes, as in `body Fire District 3`, but can't contain a YYYY-MM-DD.
 
 **Days in a name are never counted.** `holiday 2027-11-25 Thanksgiving and the day after` is **one** day,
-and so is `holiday 2027-12-24 "Winter closure through Dec 28"`. A recurring line that's run into the name
-on the line above may be taken for part of that name too. Nor can the program tell that a real date is the
-wrong one, or that a line was left out or has become part of a comment. To take a body out, comment out
-all of its lines, or those that are left will belong to the body above. That includes its `complete`
+and so is `holiday 2027-12-24 "Winter closure through Dec 28"`. Nor can the program tell that a real date
+is the wrong one, or that a line was left out or has become part of a comment. To take a body out, comment
+out all of its lines, or those that are left will belong to the body above. That includes its `complete`
 lines, which would end that body's warnings.
+
+**These three slips can also give a wrong answer with no warning:**
+- A recurring line that's run into the name on the line above, even a body's, may be taken for part of
+  that name, and then its days are lost.
+- `or next business day` after the colon is only part of the title, so
+  `meeting every Monday: Budget or next business day` never moves.
+- A file that's cut short is accepted if what's left can be read. Cut after the `2`,
+  `holiday every December 25 observed` is December 2.
 
 **Only declared holidays count.** A dated one that falls on a weekend needs another line for its observed
 day. Check a year's list, and then add that year's `complete` line, since recurring lines never mark one.
@@ -221,7 +228,8 @@ are about the calls that return.
 
 - That a good file is accepted, and that a refusal gives the right line, message and exit code. A
   program that refused every file would meet the proofs about the file.
-- That a file without `or next business day` gives the same answers as before those words were added.
+- That a file without `or next business day` gives the same deadlines as before those words were added,
+  if it's accepted.
 - That a holiday or a meeting gets the name on its line, without its quotes, and that a day's holiday
   names are in the file's order.
 - Refusing a control character, a meeting that's `observed`, a holiday's name that says `observed` in
