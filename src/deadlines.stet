@@ -198,11 +198,6 @@ pub proof fn later_is_never_due_sooner(body: Body, earlier: Date, later: Date) {
   claim if earlier <= later and deadline(body, earlier) is some(first) {
     deadline(body, later) is some(second) and first.date <= second.date
   }
-
-  if earlier <= later and deadline(body, earlier) is some(first) {
-    counts_add_up(body, first.date.day_number(), earlier.day_number(), later.day_number())
-    prove notice_given(body, first.date, later) >= body.requirement
-  }
 }
 
 proof fn closed_days_count_nothing(body: Body, start: Int, end: Int) {
