@@ -30,6 +30,11 @@ test "a letter whose capital has an apostrophe is found by that capital" {
   expect found(["ŉ Raad"], unicode.upper("ŉ Raad")) == [0]
 }
 
+test "a whole name comes before one that differs only by an accent" {
+  expect found(["Forêt", "Foret"], "Forêt") == [0, 1]
+  expect found(["Forêt", "Foret"], "Foret") == [1, 0]
+}
+
 // These are few, so that names often have the same words, or differ only by an accent.
 table Word | text: Str {
   lake     | "Lake"
