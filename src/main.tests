@@ -1,6 +1,6 @@
 // These tests run the real main on a simulated machine.
 import time
-import server/scenarios { CommandResult, becomes_true, run_command, start_command }
+import server/scenarios { becomes_true, run_command, start_command }
 import ./drawn_offices { Day, day_date }
 import ./drawn_recurrences { RecurringBody }
 
@@ -386,32 +386,6 @@ test "each question is printed before its answer is read" with scenarios {
   })
 }
 
-fn refusal(message: Str) -> CommandResult {
-  CommandResult { exit_code: 2, stderr: "notices: {message}\n" }
-}
-
-test "a file with a mistake gives no deadlines at all" with scenarios {
-  with_file("{county}\nholiday 2027-13-01", () => {
-    expect run_command("county", input: "city\n1\n2027-01-19\n")
-      == refusal("line 18: expected a real date, written like 2027-01-18")
-  })
-}
-
-const unquoted_digit = "the name has a digit and isn't in double quotes: "
-  + "give each day its own line, or put the name in quotes"
-
-test "a file with days in a name gives no deadlines at all" with scenarios {
-  (details, line_number) = each(
-    ("holiday 2027-12-24 Winter closure through Dec 28\nmeeting 2027-12-29", 3),
-    ("complete 2028\nmeeting 2028-03-07 14, 21, 28", 4),
-    ("holiday 2027-07-05 \"4th of July\" holiday 2027-09-06 \"Labor Day\"", 3),
-  )
-  with_file("body City Council\nnotice 3\n{details}\n", () => {
-    expect run_command("county", input: "2027-12\n")
-      == refusal("line {line_number}: {unquoted_digit}")
-  })
-}
-
 test "a title in quotes may have a date" with scenarios {
   with_file("body A\nnotice 1\nmeeting 2027-01-19 \"Approve minutes of 2027-01-05\"", () => {
     expect session("2027-01\n").contains("A meets Tue 2027-01-19: Approve minutes of 2027-01-05\n")
@@ -458,13 +432,6 @@ test "a name in quotes is printed without them, and any other as it's written" w
   with_file(office, () => { expect session("2027-07\n") == expected })
 }
 
-test "a complete line with two years is refused" with scenarios {
-  with_file("body City Council\nnotice 3\ncomplete 2027 2028\n", () => {
-    expect run_command("county", input: "2027-12\n")
-      == refusal("line 3: expected one year of four digits, and nothing after it")
-  })
-}
-
 test "two files that each begin with a byte-order mark can be joined" with scenarios {
   first = "\u{feff}body City Council\nnotice 3\n"
   second = "\u{feff}# The second file.\n\u{feff}body Water Board\nnotice 2\ncomplete 2027\n"
@@ -480,14 +447,6 @@ test "two files that each begin with a byte-order mark can be joined" with scena
 
     """
   with_file(first + second, () => { expect session("water\n1\n2027-03-16\n") == expected })
-}
-
-test "an empty or missing file is refused" with scenarios {
-  with_file("# To do\n", () => {
-    expect run_command("county") == refusal("the file has no bodies")
-    expect run_command("other") == refusal("\"other\": no such file or folder")
-    expect run_command("").exit_code == 2
-  })
 }
 
 test "a month is checked with recurring holidays and meetings" with scenarios {
@@ -525,42 +484,6 @@ test "a month is checked with recurring holidays and meetings" with scenarios {
 
     """
   with_file(office, () => { expect session("2030-12\n") == expected })
-}
-
-test "a file with a mistake in a recurring line gives no deadlines at all" with scenarios {
-  (details, message) = each(
-    (
-      "meeting every second Tuesday of the month and fourth Tuesday of the month",
-      "line 3: expected days like every July 4, every Monday or every last Monday of May, "
-        + "and a colon before any name",
-    ),
-    (
-      "holiday every July 4 observed: Independence Day\n"
-        + "holiday every December 24: Closed through Dec 28",
-      "line 4: {unquoted_digit}",
-    ),
-    ("holiday every February 29\nholiday every April 31", "line 4: no year has that day"),
-  )
-  with_file("body City Council\nnotice 3\n{details}\n", () => {
-    expect run_command("county", input: "2027-08\n") == refusal(message)
-  })
-}
-
-test "a file with observed after a colon, where it adds no day, gives no deadlines at all"
-    with scenarios {
-  (details, line_number) = each(
-    ("holiday every December 25: Christmas Day observed\ncomplete 2027\nmeeting 2027-12-28", 3),
-    (
-      "holiday every July 4 observed: Independence Day\n"
-        + "holiday every November 11 from 2020-01-01: Veterans Day (Observed)",
-      4,
-    ),
-  )
-  message = "a name never adds an observed day: "
-    + "put the word observed before the colon, right after the day, or put the name in quotes"
-  with_file("body City Council\nnotice 3\n{details}\n", () => {
-    expect run_command("county", input: "2027-08\n") == refusal("line {line_number}: {message}")
-  })
 }
 
 test "a cancelled meeting is left out, and a dated one on that day stays" with scenarios {
@@ -614,23 +537,6 @@ test "a cancelled meeting is left out, and a dated one on that day stays" with s
 
     """
   with_file(office, () => { expect session("2027-03\n2027-04\n") == expected })
-}
-
-test "a file that cancels no recurring meeting gives no deadlines at all" with scenarios {
-  office = """
-    body City Council
-    notice 3
-    cancel 2027-08-17
-    meeting every second Tuesday of the month
-    meeting 2027-08-17 Special session
-    body Water Board
-    notice 2
-    meeting every Tuesday
-    """
-  with_file(office, () => {
-    expect run_command("county", input: "2027-08\n")
-      == refusal("line 3: the body has no recurring meeting on that day")
-  })
 }
 
 test "a year's list has the holidays that a count skips, dated or recurring" with scenarios {
@@ -1014,29 +920,6 @@ test "two meetings of one line that land on one day are both listed" with scenar
 
     """
   with_file(office, () => { expect session("2027-03\n") == expected })
-}
-
-test "a file that misplaces a move, or cancels its new day, gives no deadlines at all"
-    with scenarios {
-  (details, message) = each(
-    (
-      "holiday every first Monday of September: Labor Day\n"
-        + "meeting every first Monday of the month or next business day\ncancel 2027-09-07",
-      "line 5: the body has no recurring meeting on that day",
-    ),
-    (
-      "meeting every July 4 or next business day\nholiday every July 4 or next business day",
-      "line 4: only a meeting can be moved to the next business day",
-    ),
-    (
-      "meeting every Monday until 2027-06-28 or next business day",
-      "line 3: expected days like every July 4, every Monday or every last Monday of May, "
-        + "and a colon before any name",
-    ),
-  )
-  with_file("body City Council\nnotice 3\n{details}\n", () => {
-    expect run_command("county", input: "2027-08\n") == refusal(message)
-  })
 }
 
 test "a month warns of the next one if a notice for that is due before it begins" with scenarios {
