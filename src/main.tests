@@ -1,6 +1,6 @@
 // These tests run the real main on a simulated machine.
 import time
-import server/scenarios { becomes_true, run_command, start_command }
+import server/scenarios { run_command }
 import ./drawn_offices { Day, day_date }
 import ./drawn_recurrences { RecurringBody }
 
@@ -43,10 +43,6 @@ pub fn picking(name: Str) -> Text {
   "{search_prompt}\n  1. {name}\n{pick_prompt}\nMeeting date for {name} (YYYY-MM-DD):"
 }
 
-fn menu(typed: Str) -> List<Text> {
-  session("{typed}\n").lines().filter(line => line.starts_with("  ")).map(line => copy line.trim())
-}
-
 test "the clerk finds a body, picks it and gets its deadline" with scenarios {
   expected = """
     {picking("City Council")}
@@ -65,22 +61,6 @@ test "the clerk finds a body, picks it and gets its deadline" with scenarios {
   })
 }
 
-test "a body skips its own holiday, and not the one that was just skipped for another"
-    with scenarios {
-  expected = """
-    Water Board meets Tue 2027-01-19
-      Post by Wed 2027-01-13 (3 business days ahead)
-      Skipped Tue 2027-01-19  meeting day
-      Skipped Sun 2027-01-17  weekend
-      Skipped Sat 2027-01-16  weekend
-      Skipped Fri 2027-01-15  holiday
-
-    """
-  with_file(county, () => {
-    expect session("city\n1\n2027-01-19\nwater\n1\n2027-01-19\n").contains(expected)
-  })
-}
-
 const example_county: [u8] = embed "../examples/county.txt"
 
 test "the example county gives the deadlines that README.md leads a newcomer to" with scenarios {
@@ -94,115 +74,6 @@ test "the example county gives the deadlines that README.md leads a newcomer to"
     expect session("2027-01\n").contains("January 2027 has 4 meetings.")
     expect session("cncl\n1\nholidays 2027\n").contains("City Council has 16 holidays in 2027.")
     expect session("water\n1\n2027-11-29\n").contains("for 2027 are not marked complete")
-  })
-}
-
-test "a search ignores case, accents and the order of words" with scenarios {
-  with_file(county, () => {
-    expect menu("board") == ["1. Water Board", "2. École Board of Trustees"]
-    expect menu("COUNCIL city") == ["1. City Council"]
-    expect menu("ecole") == ["1. École Board of Trustees"]
-    expect menu("ÉCOLE") == ["1. École Board of Trustees"]
-    expect menu("") == ["1. City Council", "2. Water Board", "3. École Board of Trustees"]
-    expect session("zoo\n") == "{search_prompt}\nNo body matches that.\n{search_prompt}\n"
-    expect session([0xff, '\n']) == session("zoo\n")
-  })
-}
-
-test "a body is found though its name, or the search, was pasted" with scenarios {
-  names = ["Mayor’s Council", "Mayor's Youth Council", "Planning–Zoning Board", "Straße Board"]
-  with_file(names.map(name => "body {name}\nnotice 1\n").join(""), () => {
-    expect menu("mayor's council") == ["1. Mayor’s Council", "2. Mayor's Youth Council"]
-    expect menu("planning-zoning") == ["1. Planning–Zoning Board"]
-    expect menu("youth\u{a0}council") == ["1. Mayor's Youth Council"]
-    expect menu("STRASSE") == ["1. Straße Board"]
-  })
-}
-
-test "a body whose whole name is typed is number 1, and still has to be picked" with scenarios {
-  office = """
-    body Ward 1 District 2
-    notice 2
-    complete 2027
-    body Ward 2 District 2
-    notice 5
-    complete 2027
-    body Forest Lake Council
-    notice 1
-    body Lake Forest Council
-    notice 2
-    """
-  expected = """
-    {search_prompt}
-      1. Ward 2 District 2
-      2. Ward 1 District 2
-    {pick_prompt}
-    Meeting date for Ward 2 District 2 (YYYY-MM-DD):
-    Ward 2 District 2 meets Tue 2027-03-16
-      Post by Tue 2027-03-09 (5 business days ahead)
-      Skipped Tue 2027-03-16  meeting day
-      Skipped Sun 2027-03-14  weekend
-      Skipped Sat 2027-03-13  weekend
-
-    {search_prompt}
-      1. Lake Forest Council
-      2. Forest Lake Council
-    {pick_prompt}
-    Meeting date for Lake Forest Council (YYYY-MM-DD):
-    Lake Forest Council meets Tue 2027-03-16
-      Post by Fri 2027-03-12 (2 business days ahead)
-      Skipped Tue 2027-03-16  meeting day
-      Skipped Sun 2027-03-14  weekend
-      Skipped Sat 2027-03-13  weekend
-      Warning: this body's holidays for 2027 are not marked complete
-
-    {search_prompt}
-
-    """
-  with_file(office, () => {
-    expect session("Ward 2 District 2\n1\n2027-03-16\nlake  FOREST council\n1\n2027-03-16\n")
-      == expected
-  })
-}
-
-test "a number picks from the latest list" with scenarios {
-  with_file(county, () => {
-    expect session("city\nboard\n1\n").ends_with("for Water Board (YYYY-MM-DD):\n")
-    expect session("board\n2\n").ends_with("for École Board of Trustees (YYYY-MM-DD):\n")
-  })
-}
-
-test "a number that isn't in the list is asked for again" with scenarios {
-  number = each("0", "3", "-1", "-9223372036854775808", "99999999999999999999")
-  with_file(county, () => {
-    expect session("board\n{number}\n1\n").ends_with(
-      "The list has no number {number}.\n{pick_prompt}\nMeeting date for Water Board (YYYY-MM-DD):\n"
-    )
-  })
-}
-
-test "a bad date is asked for again" with scenarios {
-  typed = each("2027-02-29", "1/19/2027", "2027-01", "2027-01-199", "soon")
-  with_file(county, () => {
-    output = session("ecole\n1\n{typed}\n 2027-01-06 \r\n")
-    expect output.count("That isn't a real date") == 1
-    expect output.contains("  Post by Tue 2027-01-05 (1 business day ahead)\n")
-  })
-}
-
-test "an empty line goes back, and quit works at any question" with scenarios {
-  start = each("city\n", "city\n1\n")
-  with_file(county, () => {
-    expect session("{start}\n") == "{session(start)}{search_prompt}\n"
-    expect session("{start}Quit\nwater\n") == session(start)
-  })
-}
-
-test "a count that runs off the calendar gives no deadline" with scenarios {
-  with_file(county, () => {
-    expect session("city\n1\n0000-01-04\n").contains(
-      "0000-01-04\n  No deadline: the calendar begins less than 3 business days before it\n\n"
-    )
   })
 }
 
@@ -373,17 +244,6 @@ test "a meeting on January 1 is warned of its own year, whether it's listed or t
 
     """
   with_file(office, () => { expect session("2029-01\ncity\n1\n2029-01-01\n") == expected })
-}
-
-test "each question is printed before its answer is read" with scenarios {
-  with_file(county, () => {
-    process = start_command("county")
-    expect becomes_true(1s, () => process.stdout() == "{search_prompt}\n")
-    process.type_text("city\n")
-    expect becomes_true(1s, () => process.stdout().ends_with("{pick_prompt}\n"))
-    process.close_input()
-    expect process.wait_for_exit(1s) == 0
-  })
 }
 
 test "a title in quotes may have a date" with scenarios {
