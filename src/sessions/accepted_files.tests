@@ -102,3 +102,32 @@ test "two files that each begin with a byte-order mark can be joined" with scena
     """
   with_file(first + second, () => { expect session("water\n1\n2027-03-16\n") == expected })
 }
+
+test "a tab or a run of spaces in a name is printed as one space, even in quotes" with scenarios {
+  office = "# The county\r\nbody\tCity   Council \r\n\r\n  notice  2\r\n"
+    + "holiday 2027-03-15 County\tDay\r\n"
+    + "meeting 2027-03-16 \"Room  101\"\r\n".repeat(2)
+    + "complete 2027"
+  expected = """
+    {search_prompt}
+    March 2027 has 2 meetings.
+
+    City Council meets Tue 2027-03-16: Room 101
+      Post by Thu 2027-03-11 (2 business days ahead)
+      Skipped Tue 2027-03-16  meeting day
+      Skipped Mon 2027-03-15  holiday: County Day
+      Skipped Sun 2027-03-14  weekend
+      Skipped Sat 2027-03-13  weekend
+
+    City Council meets Tue 2027-03-16: Room 101
+      Post by Thu 2027-03-11 (2 business days ahead)
+      Skipped Tue 2027-03-16  meeting day
+      Skipped Mon 2027-03-15  holiday: County Day
+      Skipped Sun 2027-03-14  weekend
+      Skipped Sat 2027-03-13  weekend
+
+    {search_prompt}
+
+    """
+  with_file(office, () => { expect session("2027-03\n") == expected })
+}

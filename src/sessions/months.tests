@@ -171,3 +171,34 @@ test "a month may have no meetings or two from one line, and a year one holiday 
     expect session("2027-10\n2027-11\npark\n1\nholidays 2028\npark\n1\nholidays 2032\n") == expected
   })
 }
+
+test "a meeting with no deadline is listed first, and the month before isn't warned"
+    with scenarios {
+  office = """
+    body Water Board
+    notice 2
+    meeting 2027-03-04
+    complete 2027
+    body Slow Board
+    notice 600000
+    meeting 2027-03-16
+    """
+  expected = """
+    {search_prompt}
+    February 2027 has 0 meetings.
+
+    {search_prompt}
+    March 2027 has 2 meetings.
+
+    Slow Board meets Tue 2027-03-16
+      No deadline: the calendar begins less than 600,000 business days before it
+
+    Water Board meets Thu 2027-03-04
+      Post by Tue 2027-03-02 (2 business days ahead)
+      Skipped Thu 2027-03-04  meeting day
+
+    {search_prompt}
+
+    """
+  with_file(office, () => { expect session("2027-02\n2027-03\n") == expected })
+}

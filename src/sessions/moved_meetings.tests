@@ -240,3 +240,69 @@ test "two meetings of one line that land on one day are both listed" with scenar
     """
   with_file(office, () => { expect session("2027-03\n") == expected })
 }
+
+test "a meeting that's moved into a new year is warned of, and listed there" with scenarios {
+  office = """
+    body Finance Committee
+    notice 2
+    holiday every January 1 observed: New Year's Day
+    meeting every last Friday of the month or next business day: Audit
+    complete 2027
+    """
+  expected = """
+    {search_prompt}
+    December 2027 has 0 meetings.
+
+    Warning: check 2028-01 too, as its first notice is due by Wed 2027-12-29
+
+    {search_prompt}
+    January 2028 has 2 meetings.
+
+    Finance Committee meets Mon 2028-01-03: Audit
+      Post by Wed 2027-12-29 (2 business days ahead)
+      Skipped Mon 2028-01-03  meeting day
+      Skipped Sun 2028-01-02  weekend
+      Skipped Sat 2028-01-01  holiday: New Year's Day
+      Skipped Fri 2027-12-31  holiday: New Year's Day (observed)
+      Warning: this body's holidays for 2028 are not marked complete
+
+    Finance Committee meets Fri 2028-01-28: Audit
+      Post by Wed 2028-01-26 (2 business days ahead)
+      Skipped Fri 2028-01-28  meeting day
+      Warning: this body's holidays for 2028 are not marked complete
+
+    {search_prompt}
+
+    """
+  with_file(office, () => { expect session("2027-12\n2028-01\n") == expected })
+}
+
+test "a meeting stays on the calendar's last day, though that's a holiday" with scenarios {
+  office = """
+    body Last Board
+    notice 1
+    holiday every January 1 observed: New Year's Day
+    holiday 9999-12-31 Closed
+    meeting every last Friday of December or next business day
+    complete 9999
+    """
+  expected = """
+    {search_prompt}
+    December 9999 has 1 meeting.
+
+    Last Board meets Fri 9999-12-31
+      Post by Thu 9999-12-30 (1 business day ahead)
+      Skipped Fri 9999-12-31  meeting day
+
+    {picking("Last Board")}
+    Last Board has 2 holidays in 9999.
+      Fri 9999-01-01  New Year's Day
+      Fri 9999-12-31  Closed
+
+    {search_prompt}
+
+    """
+  with_file(office, () => {
+    expect session("9999-12\nlast\n1\nholidays 9999\n") == expected
+  })
+}

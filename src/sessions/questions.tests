@@ -1,6 +1,16 @@
 // Going from one question to the next, and the answer to a date that's typed.
 import server/scenarios { becomes_true, start_command }
-import ../main { county, pick_prompt, search_prompt, session, with_file }
+import ../main { county, pick_prompt, picking, search_prompt, session, with_file }
+
+const two_bodies = """
+  body City Council
+  notice 3
+  meeting 2027-03-16
+  complete 2027
+  body Water Board
+  notice 2
+  complete 2027
+  """
 
 test "each question is printed before its answer is read" with scenarios {
   with_file(county, () => {
@@ -51,5 +61,72 @@ test "a count that runs off the calendar gives no deadline" with scenarios {
     expect session("city\n1\n0000-01-04\n").contains(
       "0000-01-04\n  No deadline: the calendar begins less than 3 business days before it\n\n"
     )
+  })
+}
+
+test "an empty line lists every body, or goes back from a list" with scenarios {
+  expected = """
+    {search_prompt}
+    No body matches that.
+    {search_prompt}
+      1. City Council
+      2. Water Board
+    {pick_prompt}
+    The list has no number 3.
+    {pick_prompt}
+      1. Water Board
+    {pick_prompt}
+    The list has no number 2.
+    {pick_prompt}
+    {search_prompt}
+      1. City Council
+      2. Water Board
+    {pick_prompt}
+    Meeting date for Water Board (YYYY-MM-DD):
+    Water Board meets Tue 2027-03-16
+      Post by Fri 2027-03-12 (2 business days ahead)
+      Skipped Tue 2027-03-16  meeting day
+      Skipped Sun 2027-03-14  weekend
+      Skipped Sat 2027-03-13  weekend
+
+    {search_prompt}
+
+    """
+  with_file(two_bodies, () => {
+    expect session("zoo\n\n3\nwater\n2\n\n\n2\n2027-03-16\nQuit\ncity\n") == expected
+  })
+}
+
+test "a month is checked from a list, but not where a date is asked for" with scenarios {
+  expected = """
+    {picking("City Council")}
+    That isn't a real date like 2027-01-19. An empty line goes back.
+    Meeting date for City Council (YYYY-MM-DD):
+    That isn't a real date like 2027-01-19. An empty line goes back.
+    Meeting date for City Council (YYYY-MM-DD):
+    That isn't a real date like 2027-01-19. An empty line goes back.
+    Meeting date for City Council (YYYY-MM-DD):
+    That isn't a real date like 2027-01-19. An empty line goes back.
+    Meeting date for City Council (YYYY-MM-DD):
+    That isn't a real date like 2027-01-19. An empty line goes back.
+    Meeting date for City Council (YYYY-MM-DD):
+    {search_prompt}
+      1. City Council
+    {pick_prompt}
+    March 2027 has 1 meeting.
+
+    City Council meets Tue 2027-03-16
+      Post by Thu 2027-03-11 (3 business days ahead)
+      Skipped Tue 2027-03-16  meeting day
+      Skipped Sun 2027-03-14  weekend
+      Skipped Sat 2027-03-13  weekend
+
+    {search_prompt}
+
+    """
+  with_file(two_bodies, () => {
+    expect session(
+      "city\n1\n2027-02-29\n3/16/2027\n2027-03\nholidays 27\nholidays +027\n\ncity\n2027-03\n"
+    ) == expected
   })
 }

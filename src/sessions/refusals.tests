@@ -44,6 +44,17 @@ test "a complete line with two years is refused" with scenarios {
   expect_refused("{council}complete 2027 2028\n", 3, message)
 }
 
+test "a body whose name would be typed like another's is refused" with scenarios {
+  office = "body Mayor's Board\nnotice 1\nbody MAYOR’S  board\nnotice 2\n"
+  expect_refused(office, 3, "another body has this name")
+}
+
+test "a body's name may have a digit, but is refused if it has a date" with scenarios {
+  office =
+    "body Fire District 3\nnotice 1\nbody Water Board holiday 2027-01-18 King Day\nnotice 2\n"
+  expect_refused(office, 3, "each date needs a line of its own")
+}
+
 test "a name with a digit and no quotes is refused" with scenarios {
   (details, line_number) = each(
     ("holiday 2027-12-24 Winter closure through Dec 28\nmeeting 2027-12-29", 3),
