@@ -1,19 +1,11 @@
-import ./helpers { date, dated_holidays }
-
-fn council(requirement: Int, holidays: [(Str, Str)] = []) -> Body {
-  Body {
-    name: "City Council",
-    requirement,
-    holidays: dated_holidays(holidays.map(((day, name)) => (date(day), copy name))),
-  }
-}
+import ./helpers { board, date, days_after }
 
 fn due_date(body: Body, meeting: Str) -> Text {
   if deadline(body, date(meeting)) is some(due) { "{due.date}" } else { "none" }
 }
 
 test "the count skips the meeting day, a holiday and a weekend" {
-  body = council(3, [("2027-01-18", "King Day")])
+  body = board(3, holidays: ["2027-01-18 King Day"])
   expect deadline(body, date("2027-01-19")) == Deadline {
     date: date("2027-01-13"),
     skipped: [
@@ -26,46 +18,44 @@ test "the count skips the meeting day, a holiday and a weekend" {
 }
 
 test "one day's notice for a Saturday, a Sunday or a Monday is due on Friday" {
-  expect due_date(council(1), each("2027-01-09", "2027-01-10", "2027-01-11")) == "2027-01-08"
+  expect due_date(board(1), each("2027-01-09", "2027-01-10", "2027-01-11")) == "2027-01-08"
 }
 
 test "a meeting on a holiday needs no more notice than any other" {
-  expect due_date(council(2, [("2027-01-14", "")]), "2027-01-14") == "2027-01-12"
+  expect due_date(board(2, holidays: ["2027-01-14"]), "2027-01-14") == "2027-01-12"
 }
 
 test "the meeting day is skipped as that, even on a holiday or a weekend" {
   meeting = each("2027-01-14", "2027-01-16")
-  holidays: List<(Str, Str)> = if each(true, false) { [(meeting, "Founders' Day")] } else { [] }
-  due = deadline(council(1, holidays), date(meeting)) else panic("there's a deadline")
+  holidays: List<Text> = if each(true, false) { ["{meeting} Founders' Day"] } else { [] }
+  due = deadline(board(1, holidays: holidays), date(meeting)) else panic("there's a deadline")
   expect due.skipped == [Skipped { date: date(meeting), reason: :meeting_day }]
 }
 
 test "a holiday on a weekend is skipped once, and isn't moved to the Friday" {
-  due = deadline(council(1, [("2027-12-25", "Christmas")]), date("2027-12-27"))
+  due = deadline(board(1, holidays: ["2027-12-25 Christmas"]), date("2027-12-27"))
     else panic("there's a deadline")
   expect due.date == date("2027-12-24")
   expect due.skipped.map(day => day.reason) == [:meeting_day, :weekend, :holiday("Christmas")]
 }
 
 test "the count crosses a leap day and a new year" {
-  expect due_date(council(2), "2028-03-01") == "2028-02-28"
-  expect due_date(council(2, [("2027-01-01", "")]), "2027-01-04") == "2026-12-30"
+  expect due_date(board(2), "2028-03-01") == "2028-02-28"
+  expect due_date(board(2, holidays: ["2027-01-01"]), "2027-01-04") == "2026-12-30"
 }
 
 test "the ends of the calendar" {
-  expect due_date(council(1), "9999-12-31") == "9999-12-30"
-  expect due_date(council(1), "0000-01-04") == "0000-01-03"
-  expect due_date(council(2), "0000-01-04") == "none"
-  expect due_date(council(1), "0000-01-01") == "none"
+  expect due_date(board(1), "9999-12-31") == "9999-12-30"
+  expect due_date(board(1), "0000-01-04") == "0000-01-03"
+  expect due_date(board(2), "0000-01-04") == "none"
+  expect due_date(board(1), "0000-01-01") == "none"
 }
 
 // The model numbers the days from Monday 2024-01-01, so that it needs no calendar.
+const monday = Date { year: 2024, month: 1, day: 1 }
+
 type ModelDay = Int where 0 <= it < 60
 type ModelRequirement = Int where 1 <= it <= 25
-
-fn model_date(day: Int) -> Date {
-  date("2024-01-01").plus_days(day) else panic("it's near 2024")
-}
 
 test "matches a model that tries each day" (
   requirement: ModelRequirement,
@@ -85,12 +75,12 @@ test "matches a model that tries each day" (
     var reason = Reason.weekend
     if holidays.any(holiday => holiday == day) { reason = :holiday("Day {day}") }
     if day == meeting { reason = :meeting_day }
-    skipped.push(Skipped { date: model_date(day), reason })
+    skipped.push(Skipped { date: days_after(monday, day), reason })
   }
 
-  named = dated_holidays(Set.of(holidays).map(day => (model_date(day), "Day {day}")))
-  body = Body { name: "", requirement, holidays: named }
-  due = deadline(body, model_date(meeting)) else panic("there's a deadline")
-  expect due.date == model_date(expected)
+  named = Set.of(holidays).map(day => "{days_after(monday, day)} Day {day}")
+  body = board(requirement, holidays: named)
+  due = deadline(body, days_after(monday, meeting)) else panic("there's a deadline")
+  expect due.date == days_after(monday, expected)
   expect due.skipped == skipped
 }

@@ -1,17 +1,13 @@
 // Offices for tests to draw. Each can be written as a file, and says which bodies that file means.
 import time { Date, Year }
 import ./bodies { Body, MeetingLine }
-import ./helpers { date, dated_holidays }
+import ./helpers { FewDays, NearbyYear, date, dated_holidays, days_after }
 
 // Days are numbered from Monday 2027-12-20. They're few, so that they often clash, and they cross
 // into a new month and year.
 pub type Day = Int where 0 <= it <= 20
-pub type NearbyYear = Int where 2026 <= it <= 2029
-type FewDays = Int where 1 <= it <= 6
 
-pub fn day_date(day: Int) -> Date {
-  date("2027-12-20").plus_days(day) else panic("it's near 2027")
-}
+pub fn day_date(day: Int) -> Date { days_after(date("2027-12-20"), day) }
 
 // Some of these look like other parts of the file.
 pub table Name | written: Str              | text: Str {

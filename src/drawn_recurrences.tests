@@ -1,13 +1,13 @@
 // Bodies with recurring lines for tests to draw. Each can be written as it is, or typed out in
-// dated lines. Typing out follows the ticket's words, and uses none of the program's logic.
+// dated lines. Typing out follows README.md's rules for recurring lines, and uses none of the
+// program's logic.
 import time { Date, YearMonth }
 import ./drawn_offices { Day, Name, day_date }
-import ./helpers { date }
+import ./helpers { FewDays, date, days_after }
 
 type Place = first | second | third | fourth | last
 type Weekday = Int where 0 <= it < 7
 type DayOfYear = Int where 0 <= it < 366
-type FewDays = Int where 1 <= it <= 6
 
 const weekdays: [Str; 7] = [
   "Monday", "Tuesday", "Wednesday", "Thursday", "Friday", "Saturday", "Sunday",
@@ -39,7 +39,7 @@ fn typed_months() -> List<YearMonth> {
 fn Form.sample(self) -> Date? {
   match self {
     :near_new_year(day) => day_date(day)
-    :yearly(day) => date("2028-01-01").plus_days(day)
+    :yearly(day) => days_after(date("2028-01-01"), day)
     :weekly(_) | :placed(_) => none
   }
 }
@@ -64,10 +64,8 @@ fn Form.days_for(self, month: YearMonth) -> List<Date> {
   if placed.month is some(only) and only != month.month { return [] }
   alike = days.filter(day => day.weekday() == placed.weekday + 1)
   day = alike[if placed.place is :last { alike.size - 1 } else { Int(placed.place) }]
-  [if placed.is_day_after { moved(day, 1) } else { day }]
+  [if placed.is_day_after { days_after(day, 1) } else { day }]
 }
-
-fn moved(day: Date, by_days: Int) -> Date { day.plus_days(by_days) else panic("it's near 2027") }
 
 // A weekly line always has a start, or five of them would send a count beyond what's typed out.
 fn Rule.limits(self) -> (Date?, Date?) {
@@ -95,8 +93,8 @@ fn typed_holiday(day: Date, is_observed: Bool, name: Name) -> Text {
   var added = "{name.text} (observed)"
   if name.text == "" { added = "" } else if not name.text.has('"') { added = "\"{added}\"" }
   match day.weekday() {
-    6 if is_observed => "holiday {moved(day, -1)} {added}\n{line}"
-    7 if is_observed => "{line}holiday {moved(day, 1)} {added}\n"
+    6 if is_observed => "holiday {days_after(day, -1)} {added}\n{line}"
+    7 if is_observed => "{line}holiday {days_after(day, 1)} {added}\n"
     else => line
   }
 }
@@ -107,8 +105,8 @@ fn Line.holidays(self) -> List<Date> {
     :dated_holiday(day, _) => [day_date(day)]
     :holiday(rule, true, _) if rule.form.sample() is not none => rule.days()
       .map(day => match day.weekday() {
-        6 => moved(day, -1)
-        7 => moved(day, 1)
+        6 => days_after(day, -1)
+        7 => days_after(day, 1)
         else => day
       })
     :holiday(rule, _, _) => rule.days()
@@ -121,7 +119,7 @@ fn put_off(day: Date, holidays: Set<Date>) -> Date {
   var later = day
   while later <= date("2029-02-28") {
     if later.weekday() <= 5 and not holidays.has(later) { return later }
-    later = moved(later, 1)
+    later = days_after(later, 1)
   }
 
   day

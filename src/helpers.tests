@@ -1,13 +1,37 @@
+// What several files of tests share.
 import time { Date }
-import ./bodies { Body, Meeting }
+import ./bodies { Body, Meeting, MeetingLine }
 import ./holidays { Holidays }
 
+// These are few, so that drawn values often clash.
+pub type FewDays = Int where 1 <= it <= 6
+pub type NearbyYear = Int where 2024 <= it <= 2029
+
 pub fn date(text: Str) -> Date { Date.parse(text) else panic("a test has an invalid date") }
+
+pub fn days_after(start: Date, days: Int) -> Date {
+  start.plus_days(days) else panic("a test has left the calendar")
+}
 
 pub fn dated_holidays(lines: [(Date, Text)]) -> Holidays {
   var holidays = Holidays()
   for (day, name) in lines { holidays.add(:dated(day), name) }
   holidays
+}
+
+// Builds a body that has only dated lines. A holiday's date may have a name after it.
+pub fn board(requirement: Int, meetings: [Text] = [], holidays: [Text] = []) -> Body {
+  named = holidays.map(holiday => {
+    (day, name) = holiday.cut(' ')
+    (date(day), copy (name else ""))
+  })
+
+  Body {
+    name: "Board",
+    requirement,
+    holidays: dated_holidays(named),
+    meetings: meetings.map(day => MeetingLine { days: :dated(date(day)) }),
+  }
 }
 
 // Returns the meetings of a body that has only dated ones.

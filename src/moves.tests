@@ -1,10 +1,6 @@
-import ./helpers { date, dated_holidays }
+import ./helpers { board, date }
 import ./holidays { Holidays }
 import ./recurrence { Recurrence }
-
-fn closed_on(days: [Date]) -> Body {
-  Body { name: "Board", requirement: 1, holidays: dated_holidays(days.map(day => (day, copy ""))) }
-}
 
 fn closed_between(from: Date?, until: Date?) -> Body {
   var holidays = Holidays()
@@ -12,7 +8,7 @@ fn closed_between(from: Date?, until: Date?) -> Body {
     holidays.add(:recurring(Recurrence { pattern: :weekly(weekday), from, until }), "")
   }
 
-  Body { name: "Board", requirement: 1, holidays }
+  Body { ..board(1), holidays }
 }
 
 fn moves_in(body: Body, month: Str) -> List<Move> {
@@ -29,14 +25,14 @@ fn landing_on(body: Body, day: Str) -> List<Date> {
 fn days(first: Str, last: Str) -> List<Date> { date(first).through(date(last)) }
 
 test "a business day keeps its meeting, and gets those of the closed days before it" {
-  body = closed_on([date("2027-09-06")])
+  body = board(1, holidays: ["2027-09-06"])
   expect landing_on(body, "2027-09-03") == [date("2027-09-03")]
   expect landing_on(body, "2027-09-06").is_empty()
   expect landing_on(body, "2027-09-07") == days("2027-09-04", "2027-09-07")
 }
 
 test "a move may cross into the next month and year" {
-  body = closed_on([date("2027-12-31")])
+  body = board(1, holidays: ["2027-12-31"])
   expect moves_in(body, "2027-12").last()?.given == date("2027-12-30")
   expect landing_on(body, "2028-01-03") == days("2027-12-31", "2028-01-03")
 }
@@ -55,7 +51,7 @@ test "a meeting stays if the calendar has no business day left" {
 
 test "a closure by weekly lines ends as soon as any one of them does" {
   short = each(1..=5)
-  var body = closed_on([])
+  var body = board(1)
   for weekday in 1..=5 {
     until: Date? = if weekday == short { date("9999-12-19") } else { none }
     from = date("9999-11-01")
@@ -67,7 +63,7 @@ test "a closure by weekly lines ends as soon as any one of them does" {
 }
 
 test "a meeting can move from the calendar's first day, and to its last" {
-  body = closed_on([date("9999-12-30")])
+  body = board(1, holidays: ["9999-12-30"])
   expect landing_on(body, "0000-01-03") == days("0000-01-01", "0000-01-03")
   expect landing_on(body, "9999-12-31") == days("9999-12-30", "9999-12-31")
 }
@@ -81,8 +77,9 @@ test "each day is in just the month that's found by trying the days after it" (c
   open = calendar.filter(day => day.weekday() <= 5 and not closed.has(day))
   moves =
     calendar.map(given => Move { given, held: open.first_where(day => day >= given) else given })
+  body = board(1, holidays: closed.map(day => "{day}"))
   for month in 9..=12 {
-    expect into_month(closed_on(closed), YearMonth { year: 9999, month })
+    expect into_month(body, YearMonth { year: 9999, month })
         .filter(move => move.given >= calendar[0])
       == moves.filter(move => move.held.month == month)
   }

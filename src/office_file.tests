@@ -1,6 +1,6 @@
 import ./bodies { Meeting }
 import ./drawn_offices { DrawnOffice, file_lines, meant_bodies }
-import ./helpers { date, dated_holidays, pasted_forms }
+import ./helpers { FewDays, date, dated_holidays, pasted_forms }
 
 fn mistake(contents: [u8]) -> (Int, Problem)? {
   _ = parse(contents) catch e { return (e.line_number, e.problem) }
@@ -447,8 +447,6 @@ test "every short mix of letters, digits, quotes and spaces is read by the one r
     }
   }
 }
-
-type FewDays = Int where 1 <= it <= 4
 
 test "a body is read with its own requirement and holidays, and no others" (
   written: List<(Requirement, List<FewDays>)>,

@@ -1,8 +1,7 @@
 import time { Year }
 import ./deadlines
-import ./helpers { date, dated_holidays }
+import ./helpers { NearbyYear, board, date, days_after }
 
-type NearbyYear = Int where 2024 <= it <= 2028
 type DaysFromNewYear = Int where -3 <= it <= 6
 type UpToThreeYears = Int where 1 <= it <= 780
 
@@ -12,15 +11,12 @@ test "each unmarked year from the deadline through the meeting gets a warning, h
   offset: DaysFromNewYear,
   requirement: UpToThreeYears,
 ) {
-  holidays = dated_holidays(declared.map(year => (date("{year}-07-04"), copy "")))
   body = Body {
-    name: "Board",
-    requirement,
-    holidays,
+    ..board(requirement, holidays: declared.map(year => "{year}-07-04")),
     complete_years: Set.of(marked.map(year => Year(year))),
   }
 
-  meeting = date("2028-01-01").plus_days(offset) else panic("it's near 2028")
+  meeting = days_after(date("2028-01-01"), offset)
   due = deadlines.deadline(body, meeting) else panic("there's a deadline")
 
   var expected = List<Text>()

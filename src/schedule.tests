@@ -1,17 +1,11 @@
-import time { Date }
 import ./bodies { MeetingLine }
-import ./helpers { date, dated_holidays, dated_meetings }
+import ./helpers { FewDays, board, date, dated_meetings, days_after }
 import ./recurrence { Placed, Recurrence }
 
 const march = YearMonth { year: 2027, month: 3 }
 
-fn board(requirement: Int, meetings: [Str], holidays: [Str] = []) -> Body {
-  Body {
-    name: "Board",
-    requirement,
-    holidays: dated_holidays(holidays.map(day => (date(day), copy ""))),
-    meetings: meetings.map(day => MeetingLine { days: :dated(date(day)) }),
-  }
+fn weekly(weekday: Int, title: Str, is_movable: Bool = false) -> MeetingLine {
+  MeetingLine { days: :recurring(Recurrence { pattern: :weekly(weekday), is_movable }), title }
 }
 
 fn summary(bodies: [Body], month: YearMonth = march) -> List<Text> {
@@ -21,13 +15,17 @@ fn summary(bodies: [Body], month: YearMonth = march) -> List<Text> {
   })
 }
 
+fn days_and_titles(body: Body) -> List<Text> {
+  check([body], march).map(notice => "{notice.meeting.date.day}{notice.meeting.title}")
+}
+
 test "a month has its first and last days, and none from another month or year" {
-  meetings = ["2027-04-01", "2027-03-31", "2028-03-15", "2027-03-01", "2027-02-28"]
+  meetings: List<Text> = ["2027-04-01", "2027-03-31", "2028-03-15", "2027-03-01", "2027-02-28"]
   expect summary([board(1, meetings)]) == ["0 2027-03-01 2027-02-26", "0 2027-03-31 2027-03-30"]
 }
 
 test "bodies that meet on one day each count with their own holidays" {
-  expect summary([board(2, ["2027-03-10"]), board(2, ["2027-03-10"], ["2027-03-09"])])
+  expect summary([board(2, ["2027-03-10"]), board(2, ["2027-03-10"], holidays: ["2027-03-09"])])
     == ["1 2027-03-10 2027-03-05", "0 2027-03-10 2027-03-08"]
 }
 
@@ -55,10 +53,6 @@ test "a meeting with no deadline is listed first" {
     == ["0 0000-01-02 none", "0 0000-01-05 0000-01-04"]
 }
 
-fn weekly(weekday: Int, title: Str) -> MeetingLine {
-  MeetingLine { days: :recurring(Recurrence { pattern: :weekly(weekday) }), title }
-}
-
 test "a recurring meeting's ties are settled by its line's place, and then by its day" {
   meetings: List<MeetingLine> = [
     weekly(1, "Monday"),
@@ -66,7 +60,7 @@ test "a recurring meeting's ties are settled by its line's place, and then by it
     weekly(6, "Saturday"),
     weekly(1, "Monday"),
   ]
-  notices = check([Body { ..board(1, []), meetings }], march)
+  notices = check([Body { ..board(1), meetings }], march)
   expect notices.size == 15
   expect notices[2..6].map(notice => "{notice.meeting.date} {notice.meeting.title}")
     == ["2027-03-08 Monday", "2027-03-07 Dated", "2027-03-06 Saturday", "2027-03-08 Monday"]
@@ -75,7 +69,7 @@ test "a recurring meeting's ties are settled by its line's place, and then by it
 test "a cancel removes every recurring meeting of its day, and no dated one" {
   day = date("2027-03-08")
   meetings: List<MeetingLine> = [weekly(1, "A"), MeetingLine { days: :dated(day) }, weekly(1, "B")]
-  notices = check([Body { ..board(1, []), meetings, cancelled: Set.of([day]) }], march)
+  notices = check([Body { ..board(1), meetings, cancelled: Set.of([day]) }], march)
   expect notices.map(notice => "{notice.meeting.date.day}{notice.meeting.title}")
     == ["1A", "1B", "8", "15A", "15B", "22A", "22B", "29A", "29B"]
 }
@@ -83,37 +77,31 @@ test "a cancel removes every recurring meeting of its day, and no dated one" {
 test "a meeting that recurs on the day after belongs to the month in which it's held" {
   last_sunday = Placed { place: :last, weekday: 7, month: none }
   line = MeetingLine { days: :recurring(Recurrence { pattern: :day_after(last_sunday) }) }
-  body = Body { ..board(1, []), meetings: [line] }
+  body = Body { ..board(1), meetings: [line] }
   expect summary([body], YearMonth { year: 2027, month: 2 }) == ["0 2027-02-01 2027-01-29"]
   expect summary([body]) == ["0 2027-03-01 2027-02-26", "0 2027-03-29 2027-03-26"]
 }
 
-fn movable(weekday: Int, title: Str) -> MeetingLine {
-  MeetingLine {
-    days: :recurring(Recurrence { pattern: :weekly(weekday), is_movable: true }),
-    title,
-  }
-}
-
-fn days_and_titles(body: Body) -> List<Text> {
-  check([body], march).map(notice => "{notice.meeting.date.day}{notice.meeting.title}")
-}
-
 test "only a movable line's meeting is moved, and in a tie it keeps its line's place" {
   dated = MeetingLine { days: :dated(date("2027-03-01")), title: "C" }
-  meetings: List<MeetingLine> = [weekly(1, "A"), movable(1, "B"), dated, movable(7, "D")]
-  expect days_and_titles(Body { ..board(1, [], ["2027-03-01"]), meetings })[..7]
+  meetings: List<MeetingLine> = [
+    weekly(1, "A"),
+    weekly(1, "B", is_movable: true),
+    dated,
+    weekly(7, "D", is_movable: true),
+  ]
+  expect days_and_titles(Body { ..board(1, holidays: ["2027-03-01"]), meetings })[..7]
     == ["1A", "2B", "1C", "2D", "8A", "8B", "8D"]
 }
 
 test "a moved meeting is listed only in the month in which it's held" {
-  body = Body { ..board(1, [], ["2027-03-31"]), meetings: [movable(3, "")] }
+  body = Body { ..board(1, holidays: ["2027-03-31"]), meetings: [weekly(3, "", is_movable: true)] }
   expect days_and_titles(body) == ["3", "10", "17", "24"]
   expect summary([body], YearMonth { year: 2027, month: 4 })[0] == "0 2027-04-01 2027-03-30"
 }
 
 test "a cancel goes by the day that the line gives, even in the month before" {
-  body = Body { ..board(1, []), meetings: [movable(7, "")] }
+  body = Body { ..board(1), meetings: [weekly(7, "", is_movable: true)] }
   expect days_and_titles(Body { ..body, cancelled: Set.of([date("2027-02-28")]) })
     == ["8", "15", "22", "29"]
   expect days_and_titles(Body { ..body, cancelled: Set.of([date("2027-03-01")]) })
@@ -122,20 +110,14 @@ test "a cancel goes by the day that the line gives, even in the month before" {
 
 // These days run from the end of February into March, and are few enough that deadlines often tie.
 type NearbyDay = Int where -3 <= it <= 9
-type FewDays = Int where 1 <= it <= 4
 data DrawnBody { requirement: FewDays, holidays: List<NearbyDay>, meetings: List<NearbyDay> }
 
-fn nearby_date(day: Int) -> Date {
-  date("2027-03-01").plus_days(day) else panic("it's near 2027")
-}
-
 test "the order is that of going through the file once for each day" (drawn: List<DrawnBody>) {
+  first = march.first_day()
   bodies = drawn.map(body => Body {
-    name: "Board",
-    requirement: body.requirement,
-    holidays: dated_holidays(body.holidays.map(day => (nearby_date(day), copy ""))),
+    ..board(body.requirement, holidays: body.holidays.map(day => "{days_after(first, day)}")),
     meetings: List.filled_by(body.meetings.size, at => MeetingLine {
-      days: :dated(nearby_date(body.meetings[at])),
+      days: :dated(days_after(first, body.meetings[at])),
       title: "Session {at}",
     }),
   })
@@ -145,7 +127,7 @@ test "the order is that of going through the file once for each day" (drawn: Lis
     for index, body in bodies {
       for meeting in dated_meetings(body).filter(meeting => meeting.date.month == 3) {
         due = deadline(body, meeting.date) else panic("there's a deadline")
-        if due.date == nearby_date(day) {
+        if due.date == days_after(first, day) {
           expected.push(Notice { body: index, meeting, deadline: due })
         }
       }

@@ -2,8 +2,8 @@
 // holiday. It numbers the days from a Monday, as drawn_offices does.
 import server/scenarios
 import ../bodies { Body }
-import ../drawn_offices { Day, DrawnOffice, NearbyYear, day_date, file_lines, meant_bodies }
-import ../helpers { dated_meetings }
+import ../drawn_offices { Day, DrawnOffice, day_date, file_lines, meant_bodies }
+import ../helpers { NearbyYear, dated_meetings }
 import ../main { pick_prompt, search_prompt, session, with_file }
 
 const model_weekdays: [Str; 7] = ["Mon", "Tue", "Wed", "Thu", "Fri", "Sat", "Sun"]
