@@ -2,16 +2,28 @@ import ./bodies { Meeting }
 import ./drawn_offices { DrawnOffice, file_lines, meant_bodies }
 import ./helpers { FewDays, date, dated_holidays, pasted_forms }
 
+// A whole body, for a test to put its own lines below.
+const opening = "body A\nnotice 1\n"
+
+fn body_with(lines: Str) -> Body { parse("{opening}{lines}")[0] }
+
 fn mistake(contents: [u8]) -> (Int, Problem)? {
   _ = parse(contents) catch e { return (e.line_number, e.problem) }
   none
+}
+
+// Returns what's wrong with a line that's below the opening, and checks that it's the one blamed.
+fn problem_in(line: [u8]) -> Problem? {
+  (line_number, problem) = try mistake(concat([opening, line]))
+  expect line_number == 3
+  problem
 }
 
 fn only_holiday(day: Str, name: Str) -> Holidays { dated_holidays([(date(day), copy name)]) }
 
 // Returns the name that's read from a holiday's or a meeting's line, or none if it's refused.
 fn name_read(keyword: Str, written: Str) -> Text? {
-  bodies = parse("body A\nnotice 1\n{keyword} 2027-12-24 {written}") catch e {
+  bodies = parse("{opening}{keyword} 2027-12-24 {written}") catch e {
     expect e.line_number == 3
     return none
   }
@@ -58,8 +70,8 @@ test "a byte-order mark, CR LF, tabs and extra spaces make no difference" {
 }
 
 test "two holidays on one day keep both names" {
-  bodies = parse("body A\nnotice 1\nholiday 2025-01-20 King Day\nholiday 2025-01-20 Inauguration")
-  expect bodies[0].holidays == only_holiday("2025-01-20", "King Day; Inauguration")
+  body = body_with("holiday 2025-01-20 King Day\nholiday 2025-01-20 Inauguration")
+  expect body.holidays == only_holiday("2025-01-20", "King Day; Inauguration")
 }
 
 test "a mistake in a body's name or place is reported with its line" {
@@ -67,8 +79,8 @@ test "a mistake in a body's name or place is reported with its line" {
   expect mistake("\nholiday 2027-01-18\nbody A\nnotice 1") == (2, :before_any_body)
   expect mistake("body École\nnotice 1\nbody école\nnotice 2") == (3, :repeated_name)
   expect mistake("body A\nbody B\nnotice 1") == (1, :no_notice)
-  expect mistake("body A\nnotice 1\nbody B") == (3, :no_notice)
-  expect mistake("body A\nnotice 1\nnotice 1") == (3, :repeated_notice)
+  expect problem_in("body B") == :no_notice
+  expect problem_in("notice 1") == :repeated_notice
 }
 
 test "two names that differ only in their spaces are the same name" {
@@ -92,25 +104,24 @@ test "a requirement is a whole number, 1 or more" {
 }
 
 test "a holiday that can't be read is never passed over" {
-  top = "body A\nnotice 1\n"
-  expect mistake("{top}holliday 2027-01-18") == (3, :unknown_word)
-  expect mistake("{top}holiday") == (3, :bad_date)
-  expect mistake("{top}holiday 2027-02-29") == (3, :bad_date)
-  expect mistake("{top}holiday 1/18/2027") == (3, :bad_date)
-  expect mistake("{top}holiday 2027-12-24 to 2027-12-31") == (3, :unquoted_digit)
-  expect mistake("{top}holiday 2027-12-24 2027-12-27") == (3, :unquoted_digit)
-  expect mistake("{top}# Winter\rholiday 2027-01-18") == (3, :control_char)
-  expect mistake(concat([top, "holiday 2027-01-18 ", [0xe9]])) == (3, :not_utf8)
+  expect problem_in("holliday 2027-01-18") == :unknown_word
+  expect problem_in("holiday") == :bad_date
+  expect problem_in("holiday 2027-02-29") == :bad_date
+  expect problem_in("holiday 1/18/2027") == :bad_date
+  expect problem_in("holiday 2027-12-24 to 2027-12-31") == :unquoted_digit
+  expect problem_in("holiday 2027-12-24 2027-12-27") == :unquoted_digit
+  expect problem_in("# Winter\rholiday 2027-01-18") == :control_char
+  expect problem_in(concat(["holiday 2027-01-18 ", [0xe9]])) == :not_utf8
 }
 
 test "a body's meetings are read, with or without a title" {
-  bodies = parse("body A\nnotice 1\nmeeting 2027-01-19 Budget hearing\nmeeting 2027-01-05")
-  expect bodies[0].meetings == [
+  body = body_with("meeting 2027-01-19 Budget hearing\nmeeting 2027-01-05")
+  expect body.meetings == [
     MeetingLine { days: :dated(date("2027-01-19")), title: "Budget hearing" },
     MeetingLine { days: :dated(date("2027-01-05")) },
   ]
-  expect mistake("body A\nnotice 1\nmeeting 2027-01-32") == (3, :bad_date)
-  expect mistake("body A\nnotice 1\nmeeting 2027-01-05 and 2027-01-19") == (3, :unquoted_digit)
+  expect problem_in("meeting 2027-01-32") == :bad_date
+  expect problem_in("meeting 2027-01-05 and 2027-01-19") == :unquoted_digit
 }
 
 test "a recurring line's name follows the first colon, and is read like a dated line's" {
@@ -125,29 +136,29 @@ test "a recurring line's name follows the first colon, and is read like a dated 
     (": \"\"", ""),
   )
   line = "every December 24{written}"
-  body = parse("body A\nnotice 1\nholiday {line}\nmeeting {line}")[0]
+  body = body_with("holiday {line}\nmeeting {line}")
   expect body.holidays.get(date("2027-12-24")) == name
   expect body.meetings.map(meeting => copy meeting.title) == [name]
   expect body.complete_years.is_empty()
 }
 
 test "a mistake in a recurring line is reported with its line" {
-  top = "body A\nnotice 1\n{each("holiday", "meeting")}"
-  expect mistake("{top} every") == (3, :bad_recurrence)
-  expect mistake("{top} every : Monday") == (3, :bad_recurrence)
-  expect mistake("{top} every Monday Budget") == (3, :bad_recurrence)
-  expect mistake("{top} every second Tuesday of the month and fourth Tuesday of the month")
-    == (3, :bad_recurrence)
-  expect mistake("{top} Every Monday") == (3, :bad_date)
-  expect mistake("{top} every April 31") == (3, :no_such_day)
-  expect mistake("{top} every Monday from 2027-03-02 until 2027-03-01") == (3, :until_too_early)
-  expect mistake("{top} every Monday: Budget until 2027-06-28") == (3, :unquoted_digit)
-  expect mistake("{top} every December 24: Closed through Dec 28") == (3, :unquoted_digit)
+  keyword = each("holiday", "meeting")
+  expect problem_in("{keyword} every") == :bad_recurrence
+  expect problem_in("{keyword} every : Monday") == :bad_recurrence
+  expect problem_in("{keyword} every Monday Budget") == :bad_recurrence
+  expect problem_in("{keyword} every second Tuesday of the month and fourth Tuesday of the month")
+    == :bad_recurrence
+  expect problem_in("{keyword} Every Monday") == :bad_date
+  expect problem_in("{keyword} every April 31") == :no_such_day
+  expect problem_in("{keyword} every Monday from 2027-03-02 until 2027-03-01") == :until_too_early
+  expect problem_in("{keyword} every Monday: Budget until 2027-06-28") == :unquoted_digit
+  expect problem_in("{keyword} every December 24: Closed through Dec 28") == :unquoted_digit
 }
 
 // Christmas is on a Saturday in 2027, so the day that's observed is the 24th.
 fn expect_observed_or_refused(line: Str, is_in_quotes: Bool) {
-  bodies = parse("body A\nnotice 1\n{line}") catch e {
+  bodies = parse("{opening}{line}") catch e {
     expect e.line_number == 3 and not is_in_quotes
     return
   }
@@ -188,25 +199,24 @@ test "any other line's name may say observed with no quotes" {
     "meeting 2027-12-25",
     "meeting every December 25:",
   )
-  body = parse("body A\nnotice 1\n{start} observed")[0]
+  body = body_with("{start} observed")
   expect (body.holidays.get(date("2027-12-25")) else body.meetings[0].title) == "observed"
 }
 
 test "a meeting can't be observed" {
-  expect mistake("body A\nnotice 1\nmeeting every July 4 observed") == (3, :bad_observed)
+  expect problem_in("meeting every July 4 observed") == :bad_observed
 }
 
 test "a holiday can't be moved, and a meeting that moves can't be observed" {
-  top = "body A\nnotice 1\n"
-  expect mistake("{top}holiday every July 4 {each("", "observed ")}or next business day: Fair")
-    == (3, :bad_move)
-  expect mistake("{top}meeting every July 4 observed or next business day") == (3, :bad_observed)
+  expect problem_in("holiday every July 4 {each("", "observed ")}or next business day: Fair")
+    == :bad_move
+  expect problem_in("meeting every July 4 observed or next business day") == :bad_observed
 }
 
 test "after a colon or a date, or next business day is only part of a name" {
   days = each("every December 25:", "2027-12-25")
   name = each("or next business day", "Fair meeting every Monday or next business day")
-  body = parse("body A\nnotice 1\nholiday {days} {name}\nmeeting {days} {name}")[0]
+  body = body_with("holiday {days} {name}\nmeeting {days} {name}")
   expect body.holidays.get(date("2027-12-25")) == name
   expect body.meetings_in(date("2027-12-25").year_month())
     == [Meeting { date: date("2027-12-25"), title: name }]
@@ -222,7 +232,7 @@ test "a cancel line may be anywhere among its body's lines, and may be repeated"
 
 test "a cancel line has one date, and nothing else" {
   rest = each("", "2027-02-30", "2027-08-10 Budget", "2027-08-10 2027-08-17", "every Tuesday")
-  expect mistake("body A\nnotice 1\nmeeting every Tuesday\ncancel {rest}") == (4, :bad_cancel)
+  expect mistake("{opening}meeting every Tuesday\ncancel {rest}") == (4, :bad_cancel)
 }
 
 test "a cancel that removes no meeting is refused at the first such line" {
@@ -233,7 +243,7 @@ test "a cancel that removes no meeting is refused at the first such line" {
     "body B\nnotice 1\nmeeting every Tuesday",
   )
   cancels = ["09", "10", "04", "10"].map(day => "cancel 2027-08-{day}\n").join("")
-  expect mistake("body A\nnotice 1\nmeeting every Monday\n{cancels}{other}") == (5, :idle_cancel)
+  expect mistake("{opening}meeting every Monday\n{cancels}{other}") == (5, :idle_cancel)
 }
 
 test "a complete line may be anywhere among its body's lines, and may be repeated" {
@@ -276,7 +286,7 @@ test "a complete line has one year of exactly four digits, and nothing else" {
     "2027 # so far",
     "\"2027\"",
   )
-  expect mistake("body A\nnotice 1\ncomplete {rest}") == (3, :bad_year)
+  expect problem_in("complete {rest}") == :bad_year
 }
 
 test "a range or a list of days isn't read as one day with an odd name" {
@@ -297,17 +307,16 @@ test "a range or a list of days isn't read as one day with an odd name" {
     "to 2028-1-2",
     "and 27, 7 pm",
   )
-  expect mistake("body A\nnotice 1\n{each("holiday", "meeting")} 2027-12-24 {rest}")
-    == (3, :unquoted_digit)
+  expect problem_in("{each("holiday", "meeting")} 2027-12-24 {rest}") == :unquoted_digit
 }
 
 test "a holiday's name can't begin with a bare day" {
-  expect mistake("body A\nnotice 1\nholiday 2027-11-25 26 Thanksgiving") == (3, :unquoted_digit)
+  expect problem_in("holiday 2027-11-25 26 Thanksgiving") == :unquoted_digit
 }
 
 test "a second day is refused whatever comes right after it" {
   rest = each("26, 29", "26-29", "26: Thanksgiving", "& 26 A day off", "to Nov29", "to 29Nov")
-  expect mistake("body A\nnotice 1\nholiday 2027-11-25 {rest}") == (3, :unquoted_digit)
+  expect problem_in("holiday 2027-11-25 {rest}") == :unquoted_digit
 }
 
 type DayOfMonth = Int where 1 <= it <= 31
@@ -324,7 +333,7 @@ test "any joining word or mark, and then any day, is refused" (day: DayOfMonth) 
       for ending in endings {
         for keyword in ["holiday", "meeting"] {
           line = "{keyword} 2027-12-01 {joiner}{spelled}{ending}"
-          expect mistake("body A\nnotice 1\n{line}") == (3, :unquoted_digit)
+          expect problem_in(line) == :unquoted_digit
         }
       }
     }
@@ -333,7 +342,7 @@ test "any joining word or mark, and then any day, is refused" (day: DayOfMonth) 
 
 test "a holiday's name that begins with any bare day is refused" {
   line = "holiday 2027-12-01 {each(1..=31)}{each(endings)}"
-  expect mistake("body A\nnotice 1\n{line}") == (3, :unquoted_digit)
+  expect problem_in(line) == :unquoted_digit
 }
 
 test "a time of day needs quotes, like any other number" {
@@ -345,14 +354,12 @@ test "a time of day needs quotes, like any other number" {
 
 test "a second day is refused if it was pasted with special spaces or dashes" {
   rest = each("\u{2012} 28", "\u{a0}- 28", "\u{a0}28", "\u{200b}28")
-  expect mistake("body A\nnotice 1\nholiday 2027-12-24 {rest}") == (3, :unquoted_digit)
-  expect mistake("body A\nnotice 1\nholiday 2027-12-24 2027\u{2011}12\u{2011}28")
-    == (3, :unquoted_digit)
+  expect problem_in("holiday 2027-12-24 {rest}") == :unquoted_digit
+  expect problem_in("holiday 2027-12-24 2027\u{2011}12\u{2011}28") == :unquoted_digit
 }
 
 test "a second date is refused even if it isn't real, or is on a body line" {
-  expect mistake("body A\nnotice 1\nholiday 2027-02-26 Closed until 2027-02-30")
-    == (3, :unquoted_digit)
+  expect problem_in("holiday 2027-02-26 Closed until 2027-02-30") == :unquoted_digit
   expect mistake("body A holiday 2027-01-18 King Day\nnotice 1") == (1, :second_date)
 }
 
@@ -389,8 +396,7 @@ test "a name with no digit is kept as it's written, unless it's in quotes" {
 
 test "two holidays on one day each lose their quotes, and empty quotes are no name" {
   lines = ["\"4th of July\"", "\"\"", "“Fair”"].map(name => "holiday 2027-07-05 {name}\n")
-  expect parse("body A\nnotice 1\n{lines.join("")}")[0].holidays
-    == only_holiday("2027-07-05", "4th of July; Fair")
+  expect body_with(lines.join("")).holidays == only_holiday("2027-07-05", "4th of July; Fair")
 }
 
 test "a body's name needs no quotes, and keeps any that it has" {
@@ -421,8 +427,8 @@ test "a pasted name is accepted or refused just as the typed one that it looks l
 // README.md gives this limit.
 test "days in quotes or in words are only part of the name" {
   name = each("\"Winter closure through Dec 28\"", "\"to 2027-12-28\"", "and the day after")
-  bodies = parse("body A\nnotice 1\nholiday 2027-12-24 {name}")
-  expect bodies[0].holidays == only_holiday("2027-12-24", name.trim_chars("\""))
+  body = body_with("holiday 2027-12-24 {name}")
+  expect body.holidays == only_holiday("2027-12-24", name.trim_chars("\""))
 }
 
 // What README.md says is read, for a name with no run of spaces and no white space at its end.
@@ -488,7 +494,7 @@ test "a byte-order mark at the start of any line changes nothing, even if there'
 }
 
 test "only one mark is passed over, and only at the very start of a line" {
-  above = each("", "body A\nnotice 1\n")
+  above = each("", opening)
   start = each("\u{feff}\u{feff}", " \u{feff}")
   expect mistake("{above}{start}body B\nnotice 1") == (above.count("\n") + 1, :unknown_word)
 }
@@ -549,12 +555,11 @@ fn day_count(bodies: [Body]) -> Int {
 
 test "one wrong byte never makes a holiday or a meeting vanish, unless it makes a comment" {
   wrong = u8(each(0..256))
-  top = "body A\nnotice 1\n"
   for line in ["holiday 2027-12-24 Closed", "meeting 2027-12-24"] {
     for at in 0..line.size {
       for kept in [at, at + 1] {  // The byte is put in, or replaces another.
         slipped = concat([line.bytes[..at], [wrong], line.bytes[kept..]])
-        bodies = parse(concat([top, slipped])) catch e {
+        bodies = parse(concat([opening, slipped])) catch e {
           expect e.line_number >= 3
           continue
         }
