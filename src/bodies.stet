@@ -1,5 +1,6 @@
 // A public body, and the days on which it does business.
 import time { Date, Year, YearMonth }
+import ./calendar { day_limit }
 import ./holidays { Holidays }
 import ./moves { Move }
 import ./recurrence { Days }
@@ -115,7 +116,7 @@ spec fn Body.typed_line(self, line: MeetingLine, month: YearMonth) -> [Meeting] 
   if line.days.is_movable() {
     @typed_moved(line, moves.landings(self, month))
   } else {
-    @typed_for(line, month, 32)
+    @typed_for(line, month, day_limit)
   }
 }
 
@@ -160,7 +161,7 @@ pub fn Body.meetings_in(self, month: YearMonth) -> List<Meeting> {
 
     spec above = meetings
     prove if line.days.is_movable() { landings == moves.landings(self, month) }
-    proof dated_line_is_itself(self, line, month, 32)
+    proof dated_line_is_itself(self, line, month, day_limit)
     match line.days {
       :dated(date) => if date.year_month() == month {
         meetings.push(Meeting { date, title: line.title })
@@ -172,7 +173,7 @@ pub fn Body.meetings_in(self, month: YearMonth) -> List<Meeting> {
           meetings.push(Meeting { date: move.held, title: line.title })
         }
       }
-      :recurring(recurrence) => for day in 1..32 {
+      :recurring(recurrence) => for day in 1..day_limit {
         invariant meetings == above + @typed_for(line, month, day)
 
         if Date.of(month.year, month.month, day) is some(date)

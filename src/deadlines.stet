@@ -1,6 +1,7 @@
 // Counts business days backward from a meeting, to the last day on which its notice can be posted.
 import time { Date }
 import ./bodies { Body }
+import ./calendar { numbers_follow_dates }
 import ./holidays { Holiday }
 import ./moves
 
@@ -10,16 +11,12 @@ pub data Skipped { date: Date, reason: Reason }
 // `skipped` is in the order of the count, so it begins with the meeting day.
 pub data Deadline { date: Date, skipped: List<Skipped> }
 
-// The day numbers of 0000-01-01 and 9999-12-31, where the calendar begins and ends.
-pub const first_day = -719_528
-pub const last_day = 2_932_896
-
 // Counts the business days that are numbered from `start` up to `end`, leaving out `end`.
 spec fn count_business_days(body: Body, start: Int, end: Int) -> Int {
   claim result >= 0
   decreases end - start
 
-  if start >= end or start < first_day or end > last_day { return 0 }
+  if start >= end or start < calendar.first_number or end > calendar.last_number { return 0 }
   Int(body.is_business_day(Date.from_day_number(start))) + count_business_days(body, start + 1, end)
 }
 
@@ -29,17 +26,12 @@ pub spec fn notice_given(body: Body, posted: Date, meeting: Date) -> Int {
 }
 
 proof fn counts_add_up(body: Body, start: Int, middle: Int, end: Int) {
-  require first_day <= start <= middle <= end <= last_day
+  require calendar.first_number <= start <= middle <= end <= calendar.last_number
   claim count_business_days(body, start, end)
     == count_business_days(body, start, middle) + count_business_days(body, middle, end)
   decreases middle - start
 
   if start < middle { counts_add_up(body, start + 1, middle, end) }
-}
-
-proof fn numbers_follow_dates(a: Date, b: Date) {
-  claim (a < b) == (a.day_number() < b.day_number())
-  claim (a == b) == (a.day_number() == b.day_number())
 }
 
 // Posting later than a business day loses that day, and posting earlier loses nothing.
@@ -58,7 +50,7 @@ proof fn earlier_gives_more_notice(body: Body, due: Date, posted: Date, meeting:
 
 proof fn first_day_gives_most_notice(body: Body, posted: Date, meeting: Date) {
   claim notice_given(body, posted, meeting)
-    <= count_business_days(body, first_day, meeting.day_number())
+    <= count_business_days(body, calendar.first_number, meeting.day_number())
 }
 
 spec fn is_true_reason(body: Body, meeting: Date, skipped: Skipped) -> Bool {
@@ -127,7 +119,7 @@ pub fn deadline(body: Body, meeting: Date) -> Deadline? {
 
   var skipped: List<Skipped> = [Skipped { date: meeting, reason: :meeting_day }]
   var counted = 0
-  for number in reverse first_day..meeting.day_number() {
+  for number in reverse calendar.first_number..meeting.day_number() {
     invariant counted == count_business_days(body, number, meeting.day_number())
     invariant counted < body.requirement
     invariant every day in skipped {

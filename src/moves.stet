@@ -1,28 +1,10 @@
 // Where a meeting is held if its line says `or next business day`.
 import time { Date, YearMonth }
 import ./bodies { Body }
-import ./deadlines { first_day, last_day }
+import ./calendar { days_are_adjacent }
 
 // A meeting that a line gives on one day is held on the other, which may be the same.
 pub data Move { given: Date, held: Date }
-
-// No date comes between a day and the next.
-proof fn days_are_adjacent(date: Date) {
-  claim every other: Date {
-    (date < other) == (date.plus_days(1) is some(next) and next <= other)
-  }
-
-  claim every other: Date {
-    (other < date) == (date.plus_days(-1) is some(eve) and other <= eve)
-  }
-
-  claim if date.plus_days(1) is some(next) { next.day_number() == date.day_number() + 1 }
-  claim if date.plus_days(-1) is some(eve) { eve.day_number() == date.day_number() - 1 }
-
-  prove every a: Date {
-    every b: Date { (a < b) == (a.day_number() < b.day_number()) }
-  }
-}
 
 spec fn next_business_day(body: Body, start: Date) -> Date? {
   opaque
@@ -32,7 +14,7 @@ spec fn next_business_day(body: Body, start: Date) -> Date? {
     if start <= date and body.is_business_day(date) { result is some(day) and day <= date }
   }
 
-  decreases last_day - start.day_number()
+  decreases calendar.last_number - start.day_number()
 
   proof days_are_adjacent(start)
 
@@ -51,14 +33,14 @@ spec fn lands_in(body: Body, given: Date, month: YearMonth) -> Bool {
 spec fn landings_from(body: Body, month: YearMonth, start: Int) -> [Move] {
   claim every move: Move {
     result.has(move)
-      == (first_day <= start <= move.given.day_number()
+      == (calendar.first_number <= start <= move.given.day_number()
         and move.held == held_on(body, move.given)
         and move.held.year_month() == month)
   }
 
-  decreases last_day + 1 - start
+  decreases calendar.last_number + 1 - start
 
-  if start < first_day or start > last_day { return [] }
+  if start < calendar.first_number or start > calendar.last_number { return [] }
   given = Date.from_day_number(start)
   proof time.date_round_trip_from_day(start)
   later = landings_from(body, month, start + 1)
@@ -77,11 +59,11 @@ pub spec fn landings(body: Body, month: YearMonth) -> [Move] {
     result.has(move) == (move.held == held_on(body, move.given) and move.held.year_month() == month)
   }
 
-  landings_from(body, month, first_day)
+  landings_from(body, month, calendar.first_number)
 }
 
 proof fn none_land_between(body: Body, month: YearMonth, start: Int, end: Int) {
-  require first_day <= start <= end <= last_day + 1
+  require calendar.first_number <= start <= end <= calendar.last_number + 1
   require every date: Date {
     if start <= date.day_number() < end { not lands_in(body, date, month) }
   }
@@ -105,7 +87,7 @@ fn first_open(body: Body, start: Date) -> Date? {
 
   var date = start
   while not is_open(body, date) {
-    decreases last_day - date.day_number()
+    decreases calendar.last_number - date.day_number()
     invariant start <= date
     invariant every other: Date {
       if start <= other < date { not body.is_business_day(other) }
@@ -141,12 +123,13 @@ pub fn into_month(body: Body, month: YearMonth) -> List<Move> {
   }
 
   // No meeting is moved back, so no later month has any for this one.
-  proof none_land_between(body, month, month.last_day().day_number() + 1, last_day + 1)
+  spec after_month = month.last_day().day_number() + 1
+  proof none_land_between(body, month, after_month, calendar.last_number + 1)
 
   // Going backward, the next business day is the last one that was passed.
   var moves = List<Move>(), given = month.last_day(), next_open = first_open(body, given)
   loop {
-    decreases given.day_number() - first_day
+    decreases given.day_number() - calendar.first_number
     invariant body.is_business_day(given) or next_open == next_business_day(body, given)
     invariant moves.reversed() == landings_from(body, month, given.day_number() + 1)
 
@@ -158,7 +141,7 @@ pub fn into_month(body: Body, month: YearMonth) -> List<Move> {
       moves.push(Move { given, held })
     } else if given < month.first_day() {
       // An earlier day's meeting is held on this one's day, or else before the month.
-      proof none_land_between(body, month, first_day, given.day_number() + 1)
+      proof none_land_between(body, month, calendar.first_number, given.day_number() + 1)
       break
     }
 

@@ -1,6 +1,7 @@
 // The days that a recurring line gives, such as the fourth Thursday of November. A line holds in
 // every year, so it's asked about one date at a time, and its days are never stored.
 import time { Date, Day, Month }
+import ./calendar { day_limit }
 
 pub type Weekday = Int where 1 <= it <= 7  // Monday is 1.
 pub type Place = first | second | third | fourth | last
@@ -46,7 +47,7 @@ proof fn counts_before(date: Date, start: Int) {
 }
 
 proof fn counts_after(date: Date, end: Int) {
-  require date.day < end <= 32
+  require date.day < end <= day_limit
   claim count_alike(date, date.day + 1, end)
     == (min(end - 1, time.days_in_month(date.year, date.month)) - date.day) / 7
   decreases end
@@ -64,7 +65,7 @@ spec fn is_at_place(date: Date, place: Place) -> Bool {
     :second => count_alike(date, 1, date.day) == 1
     :third => count_alike(date, 1, date.day) == 2
     :fourth => count_alike(date, 1, date.day) == 3
-    :last => count_alike(date, date.day + 1, 32) == 0
+    :last => count_alike(date, date.day + 1, day_limit) == 0
   }
 }
 
@@ -113,7 +114,7 @@ fn Placed.falls_on(self, date: Date) -> Bool {
   claim result == @describes(date)
 
   proof counts_before(date, 1)
-  proof counts_after(date, 32)
+  proof counts_after(date, day_limit)
   if @month is some(month) and month != date.month { return false }
   is_in_week = match @place {
     :first => date.day <= 7
@@ -139,8 +140,6 @@ pub fn Recurrence.falls_on(self, date: Date) -> Bool {
   }
 }
 
-const end_of_calendar = Date { year: 9999, month: 12, day: 31 }
-
 // Returns the line's last day, if it gives this weekday in every week from `start` until then.
 pub fn Recurrence.repeats_until(self, weekday: Weekday, start: Date) -> Date? {
   claim if result is some(end) {
@@ -149,7 +148,7 @@ pub fn Recurrence.repeats_until(self, weekday: Weekday, start: Date) -> Date? {
     }
   }
 
-  end = @until else end_of_calendar
+  end = @until else calendar.last_date
   if @pattern == :weekly(weekday) and (@from else start) <= start <= end { end } else { none }
 }
 

@@ -1,6 +1,7 @@
 // Checks all the meetings of a month at once.
 import time { Date, YearMonth }
 import ./bodies { Body, Meeting, is_held_in }
+import ./calendar { day_limit }
 import ./deadlines { Deadline, deadline, later_is_never_due_sooner }
 
 // A notice that has to be posted. `body` is a position in the list of bodies.
@@ -124,7 +125,7 @@ fn first_due_for(body: Body, month: YearMonth) -> Date? {
   }
 
   meetings = body.meetings_in(month)
-  for day in 1..32 {
+  for day in 1..day_limit {
     invariant every each in meetings {
       if each.date.day < day { deadline(body, each.date) is none }
     }
