@@ -22,9 +22,20 @@ pub data Body {
   complete_years: Set<Year> = Set(),  // The office says that these years' holidays are all entered.
 }
 
+// Why a body does no business on a day.
+pub type Closure = weekend | holiday(Text)
+
 // The spec's meaning of a business day. Only claims use this. Monday is 1 and Friday is 5.
 pub spec fn Body.is_business_day(self, date: Date) -> Bool {
   1 <= date.weekday() <= 5 and not @holidays.has(date)
+}
+
+// Returns none on a business day. The weekend is tried first, since that needs no look-up.
+pub fn Body.closure_on(self, date: Date) -> Closure? {
+  claim (result is none) == @is_business_day(date)
+
+  if date.weekday() > 5 { return :weekend }
+  :holiday(try @holidays.get(date))
 }
 
 // Returns the years from `first` to `last` that aren't marked complete. A holiday may still be

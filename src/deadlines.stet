@@ -72,10 +72,12 @@ spec fn is_first_reason(body: Body, meeting: Date, skipped: Skipped) -> Bool {
   }
 }
 
-// Returns why the body does no business on a date, or none if it's a business day.
-fn reason_closed(body: Body, date: Date) -> Reason? {
-  if body.holidays.get(date) is some(name) { return :holiday(name) }
-  if date.weekday() > 5 { :weekend } else { none }
+// Returns none for a day that counts. A holiday is skipped by its name, even on a weekend.
+fn reason_to_skip(body: Body, date: Date) -> Reason? {
+  match try body.closure_on(date) {
+    :holiday(name) => :holiday(name)
+    :weekend => if body.holidays.get(date) is some(name) { :holiday(name) } else { :weekend }
+  }
 }
 
 // Returns the last day on which the meeting's notice can be posted, or none if the calendar begins
@@ -144,7 +146,7 @@ pub fn deadline(body: Body, meeting: Date) -> Deadline? {
       numbers_follow_dates(date, other)
     }
 
-    if reason_closed(body, date) is some(reason) {
+    if reason_to_skip(body, date) is some(reason) {
       skipped.push(Skipped { date, reason })
     } else {
       counted += 1

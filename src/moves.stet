@@ -74,19 +74,13 @@ proof fn none_land_between(body: Body, month: YearMonth, start: Int, end: Int) {
   if start < end { none_land_between(body, month, start + 1, end) }
 }
 
-fn is_open(body: Body, date: Date) -> Bool {
-  claim result == body.is_business_day(date)
-
-  date.weekday() <= 5 and body.holidays.get(date) is none
-}
-
 // Returns the first business day from `start` on, or none if the calendar has none left.
 fn first_open(body: Body, start: Date) -> Date? {
   claim terminates
   claim result == next_business_day(body, start)
 
   var date = start
-  while not is_open(body, date) {
+  while body.closure_on(date) is not none {
     decreases calendar.last_number - date.day_number()
     invariant start <= date
     invariant every other: Date {
@@ -134,7 +128,7 @@ pub fn into_month(body: Body, month: YearMonth) -> List<Move> {
     invariant moves.reversed() == landings_from(body, month, given.day_number() + 1)
 
     proof time.epoch_day_round_trip(given)
-    if is_open(body, given) { next_open = given }
+    if body.closure_on(given) is none { next_open = given }
     held = next_open else given
     prove held == held_on(body, given)
     if held.year_month() == month {
