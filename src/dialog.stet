@@ -3,9 +3,10 @@
 import time { Date, Year, YearMonth }
 import unicode
 import extra/fuzzy
-import ./bodies { Body, Meeting }
+import ./bodies { Body }
 import ./deadlines
 import ./look_alikes
+import ./meetings { Meeting }
 import ./report
 import ./schedule
 import ./wording

@@ -1,7 +1,8 @@
 // What several files of tests share.
 import time { Date }
-import ./bodies { Body, Meeting, MeetingLine }
+import ./bodies { Body, MeetingLine }
 import ./holidays { Holidays }
+import ./meetings { Meeting }
 
 // These are few, so that drawn values often clash.
 pub type FewDays = Int where 1 <= it <= 6

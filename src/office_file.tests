@@ -1,6 +1,6 @@
-import ./bodies { Meeting }
 import ./drawn_offices { DrawnOffice, file_lines, meant_bodies }
 import ./helpers { FewDays, date, dated_holidays, pasted_forms }
+import ./meetings { Meeting }
 
 // A whole body, for a test to put its own lines below.
 const opening = "body A\nnotice 1\n"
@@ -218,7 +218,7 @@ test "after a colon or a date, or next business day is only part of a name" {
   name = each("or next business day", "Fair meeting every Monday or next business day")
   body = body_with("holiday {days} {name}\nmeeting {days} {name}")
   expect body.holidays.get(date("2027-12-25")) == name
-  expect body.meetings_in(date("2027-12-25").year_month())
+  expect meetings.in_month(body, date("2027-12-25").year_month())
     == [Meeting { date: date("2027-12-25"), title: name }]
 }
 

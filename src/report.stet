@@ -1,8 +1,9 @@
 // Puts deadlines and holidays into words. Each function returns whole lines.
 import time { Date, Year, YearMonth }
-import ./bodies { Body, Meeting }
+import ./bodies { Body }
 import ./deadlines { Deadline, Reason }
 import ./holidays { Holiday }
+import ./meetings { Meeting }
 import ./schedule { Notice }
 import ./wording
 

@@ -1,8 +1,9 @@
 // Checks all the meetings of a month at once.
 import time { Date, YearMonth }
-import ./bodies { Body, Meeting, is_held_in }
+import ./bodies { Body }
 import ./calendar { day_limit }
 import ./deadlines { Deadline, deadline, later_is_never_due_sooner }
+import ./meetings { Meeting, holds, in_month, is_held_in, meetings_of_month }
 
 // A notice that has to be posted. `body` is a position in the list of bodies.
 pub data Notice { body: Size, meeting: Meeting, deadline: Deadline? }
@@ -16,7 +17,7 @@ spec fn is_due_before(a: Notice, b: Notice) -> Bool {
 spec fn is_written_above(bodies: [Body], month: YearMonth, a: Notice, b: Notice) -> Bool {
   a.body < b.body
     or a.body == b.body < bodies.size
-      and appears_before(bodies[a.body].typed_out(month), a.meeting, b.meeting)
+      and appears_before(meetings_of_month(bodies[a.body], month), a.meeting, b.meeting)
 }
 
 spec fn is_in_file_order(bodies: [Body], month: YearMonth, notices: [Notice]) -> Bool {
@@ -27,7 +28,7 @@ spec fn is_in_file_order(bodies: [Body], month: YearMonth, notices: [Notice]) ->
 
 spec fn is_for_own_meeting(bodies: [Body], month: YearMonth, notice: Notice) -> Bool {
   notice.body < bodies.size
-    and bodies[notice.body].holds(notice.meeting)
+    and holds(bodies[notice.body], notice.meeting)
     and is_held_in(notice.meeting, month)
 }
 
@@ -56,17 +57,17 @@ pub fn check(bodies: [Body], month: YearMonth) -> List<Notice> {
   // No meeting of the month is left out.
   claim every index, body in bodies {
     every meeting: Meeting {
-      if body.holds(meeting) and is_held_in(meeting, month) {
+      if holds(body, meeting) and is_held_in(meeting, month) {
         any notice in result { notice.body == index and notice.meeting == meeting }
       }
     }
   }
 
   // Nothing else is listed.
-  claim result.size == bodies.sum(body => body.typed_out(month).size)
+  claim result.size == bodies.sum(body => meetings_of_month(body, month).size)
   claim every notice in result {
     notice.body < bodies.size
-      and bodies[notice.body].holds(notice.meeting)
+      and holds(bodies[notice.body], notice.meeting)
       and is_held_in(notice.meeting, month)
   }
 
@@ -97,13 +98,13 @@ pub fn check(bodies: [Body], month: YearMonth) -> List<Notice> {
 
     invariant every earlier in 0..index {
       every meeting: Meeting {
-        if bodies[earlier].holds(meeting) and is_held_in(meeting, month) {
+        if holds(bodies[earlier], meeting) and is_held_in(meeting, month) {
           any notice in notices { notice.body == earlier and notice.meeting == meeting }
         }
       }
     }
 
-    meetings = body.meetings_in(month)
+    meetings = in_month(body, month)
     deadlines = deadlines_for(body, meetings)
     for at, due in take deadlines {
       notices.push(Notice { body: index, meeting: meetings[at], deadline: due })
@@ -117,14 +118,14 @@ pub fn check(bodies: [Body], month: YearMonth) -> List<Notice> {
 // A later meeting is never due sooner, so only the first one that has a deadline is counted.
 fn first_due_for(body: Body, month: YearMonth) -> Date? {
   claim if result is some(first) {
-    any meeting in body.typed_out(month) { deadline(body, meeting.date)?.date == first }
+    any meeting in meetings_of_month(body, month) { deadline(body, meeting.date)?.date == first }
   }
 
-  claim every meeting in body.typed_out(month) {
+  claim every meeting in meetings_of_month(body, month) {
     if deadline(body, meeting.date) is some(due) { result is some(first) and first <= due.date }
   }
 
-  meetings = body.meetings_in(month)
+  meetings = in_month(body, month)
   for day in 1..day_limit {
     invariant every each in meetings {
       if each.date.day < day { deadline(body, each.date) is none }

@@ -1,10 +1,11 @@
 // What an answer has to say, for claims alone. It shares nothing with report.stet, which builds the
 // real lines, so that a slip in either one is caught by the other.
 import time { Date, Year, YearMonth }
-import ./bodies { Body, Meeting }
+import ./bodies { Body }
 import ./deadlines { Deadline, Skipped }
 import ./dialog { Question }
 import ./holidays { Holiday }
+import ./meetings { Meeting }
 import ./schedule { Notice }
 
 pub spec fn day(date: Date) -> [u8] {
