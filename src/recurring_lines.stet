@@ -6,7 +6,7 @@
 //     first Monday of the month or next business day
 import time { Date, Month }
 import ./file_meaning as meaning
-import ./office_file { Problem }
+import ./problems { Problem }
 import ./recurrence { Pattern, Place, Placed, Recurrence, Weekday }
 
 const weekday_names: [Str; 7] = [
