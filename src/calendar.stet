@@ -1,5 +1,5 @@
-// Where the calendar begins and ends, and how its dates follow one another.
-import time { Date }
+// Where the calendar begins and ends, how a year is written, and how dates follow one another.
+import time { Date, Year }
 
 const first_date = Date { year: 0, month: 1, day: 1 }
 pub const last_date = Date { year: 9999, month: 12, day: 31 }
@@ -8,6 +8,11 @@ pub const last_number = last_date.day_number()
 
 // One more than the longest month has, so that `1..day_limit` has every day of any month.
 pub const day_limit = 32
+
+// Reads a year of exactly four digits.
+pub fn parse_year(digits: Str) -> Year? {
+  if digits.size == 4 { Year.of(try digits.parse_digits(10)) } else { none }
+}
 
 pub proof fn numbers_follow_dates(a: Date, b: Date) {
   claim (a < b) == (a.day_number() < b.day_number())

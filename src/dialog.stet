@@ -4,6 +4,7 @@ import time { Date, Year, YearMonth }
 import unicode
 import extra/fuzzy
 import ./bodies { Body }
+import ./calendar
 import ./deadlines
 import ./look_alikes
 import ./meetings { Meeting }
@@ -89,7 +90,7 @@ fn parse_holidays_year(typed: Str) -> Year? {
   claim result == year_asked_for(typed)
 
   ["holidays", digits] = typed.words().list() else return none
-  if digits.size == 4 { Year.of(try digits.parse_digits(10)) } else { none }
+  calendar.parse_year(digits)
 }
 
 fn list_holidays(body: Body, year: Year) -> Reply {

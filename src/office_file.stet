@@ -12,6 +12,7 @@
 import time { Date, Year }
 import unicode
 import ./bodies { Body, MeetingLine, Requirement }
+import ./calendar
 import ./file_meaning as meaning
 import ./holidays { Holidays }
 import ./look_alikes
@@ -145,9 +146,7 @@ fn parse_line(bytes: [u8]) -> Entry? {
     }
     "complete" => {
       [_, digits] = words else fail Problem.bad_year
-      if digits.size != 4 { fail Problem.bad_year }
-      year = digits.parse_digits(10) else fail Problem.bad_year
-      :detail(:complete(year))
+      :detail(:complete(calendar.parse_year(digits) else fail Problem.bad_year))
     }
     else => fail Problem.unknown_word
   }
