@@ -16,10 +16,10 @@ import ./calendar
 import ./file_meaning as meaning
 import ./holidays { Holidays }
 import ./look_alikes
+import ./name_rules
 import ./problems { Mistake, Problem }
-import ./recurrence { Days, Recurrence }
+import ./recurrence { Days }
 import ./recurring_lines
-import ./stray_dates
 
 // What one line says.
 type Entry = body(Text) | detail(Detail)
@@ -49,24 +49,6 @@ fn without_byte_order_mark(line: [u8]) -> [u8] {
   claim result == meaning.without_byte_order_mark(line)
 
   line.strip_prefix(byte_order_mark) else line
-}
-
-// Returns a holiday's name or a meeting's title, as it's to be printed.
-fn parse_name(written: Str) -> Text {
-  if look_alikes.between_quotes(written) is some(name) {
-    return if look_alikes.as_typed(name).is_empty() { "" } else { name }
-  }
-
-  // Otherwise "2027-12-24 Closed through Dec 28" would quietly be one day with an odd name.
-  if written.bytes.any(byte => byte.is_digit()) { fail Problem.unquoted_digit }
-  written
-}
-
-// True if a holiday's name seems to ask for an observed day that its line could add, but doesn't.
-fn hides_observed(days: Days, written: Str) -> Bool {
-  days is :recurring(Recurrence { pattern: :yearly(_, _), is_observed: false, .. })
-    and look_alikes.between_quotes(written) is none
-    and look_alikes.name_key(written).contains("observed")
 }
 
 // Reads a date or a recurrence. The name that may follow it is returned as it's written.
@@ -113,15 +95,7 @@ fn parse_line(bytes: [u8]) -> Entry? {
 
   words = text.words().list()
   match words[0] {
-    "body" => {
-      rest = words[1..].join(" ")
-      typed = look_alikes.as_typed(rest)
-      if typed.is_empty() { fail Problem.no_name }
-
-      // Otherwise a holiday that was run into this line would become part of the name.
-      if stray_dates.has_full_date(typed) { fail Problem.second_date }
-      :body(unicode.trim(rest))
-    }
+    "body" => :body(name_rules.body_name(words[1..].join(" ")))
     "notice" => {
       [_, number] = words else fail Problem.bad_notice
       days = number.to_int() else fail Problem.bad_notice
@@ -129,14 +103,14 @@ fn parse_line(bytes: [u8]) -> Entry? {
     }
     "holiday" => {
       (days, written) = parse_named_days(words[1..])
-      name = parse_name(written)
+      name = name_rules.name_or_title(written)
       if days.is_movable() { fail Problem.bad_move }
-      if hides_observed(days, written) { fail Problem.observed_in_name }
+      name_rules.refuse_hidden_observed(days, written)
       :detail(:holiday(days, name))
     }
     "meeting" => {
       (days, written) = parse_named_days(words[1..])
-      title = parse_name(written)
+      title = name_rules.name_or_title(written)
       if days is :recurring(recurrence) and recurrence.is_observed { fail Problem.bad_observed }
       :detail(:meeting(MeetingLine { days, title }))
     }

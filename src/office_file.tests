@@ -360,7 +360,7 @@ test "a second day is refused if it was pasted with special spaces or dashes" {
 
 test "a second date is refused even if it isn't real, or is on a body line" {
   expect problem_in("holiday 2027-02-26 Closed until 2027-02-30") == :unquoted_digit
-  expect mistake("body A holiday 2027-01-18 King Day\nnotice 1") == (1, :second_date)
+  expect mistake("body A holiday 2027-01-18 King Day\nnotice 1") == (1, :date_in_body_name)
 }
 
 test "a name may have any number if it's in quotes, and none if it isn't" {
@@ -402,7 +402,7 @@ test "two holidays on one day each lose their quotes, and empty quotes are no na
 test "a body's name needs no quotes, and keeps any that it has" {
   name = each("Fire District 3", "\"Fire District 3\"")
   expect parse("body {name}\nnotice 1")[0].name == name
-  expect mistake("body \"Board of 2027-01-18\"\nnotice 1") == (1, :second_date)
+  expect mistake("body \"Board of 2027-01-18\"\nnotice 1") == (1, :date_in_body_name)
 }
 
 test "a pasted name is accepted or refused just as the typed one that it looks like" {
