@@ -1,42 +1,33 @@
 import ./drawn_offices { DrawnOffice, file_lines, meant_bodies }
-import ./helpers { FewDays, date, dated_holidays, pasted_forms }
+import ./helpers { FewDays, date, dated_holidays }
 import ./meetings { Meeting }
 
 // A whole body, for a test to put its own lines below.
-const opening = "body A\nnotice 1\n"
+pub const opening = "body A\nnotice 1\n"
 
-fn body_with(lines: Str) -> Body { parse("{opening}{lines}")[0] }
+pub fn body_with(lines: Str) -> Body { parse("{opening}{lines}")[0] }
 
-fn mistake(contents: [u8]) -> (Int, Problem)? {
+pub fn mistake(contents: [u8]) -> (Int, Problem)? {
   _ = parse(contents) catch e { return (e.line_number, e.problem) }
   none
 }
 
 // Returns what's wrong with a line that's below the opening, and checks that it's the one blamed.
-fn problem_in(line: [u8]) -> Problem? {
+pub fn problem_in(line: [u8]) -> Problem? {
   (line_number, problem) = try mistake(concat([opening, line]))
   expect line_number == 3
   problem
 }
 
-fn only_holiday(day: Str, name: Str) -> Holidays { dated_holidays([(date(day), copy name)]) }
+pub fn only_holiday(day: Str, name: Str) -> Holidays { dated_holidays([(date(day), copy name)]) }
 
-// Returns the name that's read from a holiday's or a meeting's line, or none if it's refused.
-fn name_read(keyword: Str, written: Str) -> Text? {
-  bodies = parse("{opening}{keyword} 2027-12-24 {written}") catch e {
-    expect e.line_number == 3
-    return none
-  }
+fn is_ignored(line: Str) -> Bool {
+  unicode.trim(line) == "" or unicode.trim(line).starts_with("#")
+}
 
-  if keyword == "meeting" {
-    [meeting] = bodies[0].meetings else panic("a line gives one day")
-    expect bodies[0].holidays == Holidays()
-    return meeting.title
-  }
-
-  name = bodies[0].holidays.get(date("2027-12-24")) else panic("a line gives its day")
-  expect bodies[0].holidays == only_holiday("2027-12-24", name) and bodies[0].meetings.is_empty()
-  name
+// Counts the lines that were taken, where no body has more than one holiday.
+fn day_count(bodies: [Body]) -> Int {
+  bodies.sum(body => Int(body.holidays != Holidays()) + body.meetings.size)
 }
 
 test "each body gets the lines below it" {
@@ -81,21 +72,6 @@ test "a mistake in a body's name or place is reported with its line" {
   expect mistake("body A\nbody B\nnotice 1") == (1, :no_notice)
   expect problem_in("body B") == :no_notice
   expect problem_in("notice 1") == :repeated_notice
-}
-
-test "two names that differ only in their spaces are the same name" {
-  space = each("  ", "\t", "\u{a0}", " \u{2009}")
-  expect mistake("body Water Board\nnotice 1\nbody Water{space}Board\nnotice 2")
-    == (3, :repeated_name)
-}
-
-test "two names that look the same in a list are the same name" {
-  twin = each("Mayor's Board\u{200b}", "May\u{ad}or's Board", "Mayor’s Board")
-  expect mistake("body Mayor's Board\nnotice 1\nbody {twin}\nnotice 2") == (3, :repeated_name)
-}
-
-test "a name that can't be seen is no name" {
-  expect mistake("body \u{200b}\nnotice 1") == (1, :no_name)
 }
 
 test "a requirement is a whole number, 1 or more" {
@@ -154,53 +130,6 @@ test "a mistake in a recurring line is reported with its line" {
   expect problem_in("{keyword} every Monday from 2027-03-02 until 2027-03-01") == :until_too_early
   expect problem_in("{keyword} every Monday: Budget until 2027-06-28") == :unquoted_digit
   expect problem_in("{keyword} every December 24: Closed through Dec 28") == :unquoted_digit
-}
-
-// Christmas is on a Saturday in 2027, so the day that's observed is the 24th.
-fn expect_observed_or_refused(line: Str, is_in_quotes: Bool) {
-  bodies = parse("{opening}{line}") catch e {
-    expect e.line_number == 3 and not is_in_quotes
-    return
-  }
-
-  is_observed = bodies[0].holidays.get(date("2027-12-24")) is not none
-  expect (line, is_observed) == (line, not is_in_quotes)
-}
-
-test "observed adds its day or is refused, wherever and however it's written outside quotes" (
-  capitals: [Bool; 8],
-) {
-  letters =
-    List.filled_by(8, at => (if capitals[at] { "OBSERVED" } else { "observed" })[at..at + 1])
-  word = letters.join("")
-  for ending in ["", ":", ": Christmas Day", " from 2020-01-01: Noël", `: "Christmas"`] {
-    line = "holiday every December 25{ending}".char_list().map(c => "{c}")
-    for at in 0..=line.size {
-      (left, right) = (line[..at].join(""), line[at..].join(""))
-      for written in [word, " {word} ", " ({word})", " '{word}'"] {
-        expect_observed_or_refused("{left}{written}{right}", left.count("\"") == 1)
-      }
-    }
-  }
-
-  for pasted in pasted_forms("Christmas {word}") {
-    expect_observed_or_refused("holiday every December 25: {pasted}", false)
-    expect_observed_or_refused("holiday every December 25: “{pasted}”", true)
-  }
-}
-
-test "any other line's name may say observed with no quotes" {
-  start = each(
-    "holiday 2027-12-25",
-    "holiday every December 25 observed:",
-    "holiday every Saturday:",
-    "holiday every last Saturday of December:",
-    "holiday every day after fourth Friday of December:",
-    "meeting 2027-12-25",
-    "meeting every December 25:",
-  )
-  body = body_with("{start} observed")
-  expect (body.holidays.get(date("2027-12-25")) else body.meetings[0].title) == "observed"
 }
 
 test "a meeting can't be observed" {
@@ -289,171 +218,6 @@ test "a complete line has one year of exactly four digits, and nothing else" {
   expect problem_in("complete {rest}") == :bad_year
 }
 
-test "a range or a list of days isn't read as one day with an odd name" {
-  rest = each(
-    "- 28 Winter closure",
-    "-28",
-    "– 28",
-    ".. 28",
-    "& 27th",
-    "+ 27",
-    ", 27, 28",
-    "to 28: Winter",
-    "to Dec. 28",
-    "THROUGH Tues December 28",
-    "thru the 28th",
-    "until 12/28",
-    "till 28.12.2027",
-    "to 2028-1-2",
-    "and 27, 7 pm",
-  )
-  expect problem_in("{each("holiday", "meeting")} 2027-12-24 {rest}") == :unquoted_digit
-}
-
-test "a holiday's name can't begin with a bare day" {
-  expect problem_in("holiday 2027-11-25 26 Thanksgiving") == :unquoted_digit
-}
-
-test "a second day is refused whatever comes right after it" {
-  rest = each("26, 29", "26-29", "26: Thanksgiving", "& 26 A day off", "to Nov29", "to 29Nov")
-  expect problem_in("holiday 2027-11-25 {rest}") == :unquoted_digit
-}
-
-type DayOfMonth = Int where 1 <= it <= 31
-
-// Each of these can follow a day, and leave it a day.
-const endings: [Str; 12] = [
-  "", " Closed", " A day off", " P&Z closed", " Amnesty", ", 30", ",30", "-30", "&30", ".",
-  ": Closed", ":Closed",
-]
-
-test "any joining word or mark, and then any day, is refused" (day: DayOfMonth) {
-  for joiner in ["-", "- ", "& ", ", ", "-> ", "→ ", "(- ", "and ", "to ", "til ", "(Through "] {
-    for spelled in ["{day}", "{day}th", "the {day}th", "Tue Dec. {day}", "Dec{day}", "{day}DEC"] {
-      for ending in endings {
-        for keyword in ["holiday", "meeting"] {
-          line = "{keyword} 2027-12-01 {joiner}{spelled}{ending}"
-          expect problem_in(line) == :unquoted_digit
-        }
-      }
-    }
-  }
-}
-
-test "a holiday's name that begins with any bare day is refused" {
-  line = "holiday 2027-12-01 {each(1..=31)}{each(endings)}"
-  expect problem_in(line) == :unquoted_digit
-}
-
-test "a time of day needs quotes, like any other number" {
-  time = "{each(1..=12)}{each("pm", " pm", " AM", " p.m.", " A. M.", ":30", ":30 pm")}"
-  title = "{each("", "- ", "until ")}{time} Hearing"
-  expect name_read("meeting", title) is none
-  expect name_read("meeting", "\"{title}\"") == title
-}
-
-test "a second day is refused if it was pasted with special spaces or dashes" {
-  rest = each("\u{2012} 28", "\u{a0}- 28", "\u{a0}28", "\u{200b}28")
-  expect problem_in("holiday 2027-12-24 {rest}") == :unquoted_digit
-  expect problem_in("holiday 2027-12-24 2027\u{2011}12\u{2011}28") == :unquoted_digit
-}
-
-test "a second date is refused even if it isn't real, or is on a body line" {
-  expect problem_in("holiday 2027-02-26 Closed until 2027-02-30") == :unquoted_digit
-  expect mistake("body A holiday 2027-01-18 King Day\nnotice 1") == (1, :date_in_body_name)
-}
-
-test "a name may have any number if it's in quotes, and none if it isn't" {
-  name = each(
-    "4th of July",
-    "July 4 (observed)",
-    "9/11 Remembrance Day",
-    "2027 Election",
-    "4-H Fair",
-    "1:00 closing",
-    "- 4H Fair",
-    "- March 2027 session",
-    "- 7 pm",
-    "- 7 p.m.",
-    "- 7:30 Hearing",
-    "To adopt Ordinance 12",
-    "10 Main Street",
-    "Approve minutes of 2027-01-05",
-  )
-  keyword = each("holiday", "meeting")
-  expect name_read(keyword, "\"{name}\"") == name
-  expect name_read(keyword, name) is none
-}
-
-test "each digit needs quotes" {
-  expect name_read(each("holiday", "meeting"), "Room {each(0..=9)}") is none
-}
-
-test "a name with no digit is kept as it's written, unless it's in quotes" {
-  name = each("- Christmas Eve", "\"Oak\" and \"Elm\" rezoning", "\"Budget", "'Budget'", "Fête ²")
-  expect name_read(each("holiday", "meeting"), name) == name
-}
-
-test "two holidays on one day each lose their quotes, and empty quotes are no name" {
-  lines = ["\"4th of July\"", "\"\"", "“Fair”"].map(name => "holiday 2027-07-05 {name}\n")
-  expect body_with(lines.join("")).holidays == only_holiday("2027-07-05", "4th of July; Fair")
-}
-
-test "a body's name needs no quotes, and keeps any that it has" {
-  name = each("Fire District 3", "\"Fire District 3\"")
-  expect parse("body {name}\nnotice 1")[0].name == name
-  expect mistake("body \"Board of 2027-01-18\"\nnotice 1") == (1, :date_in_body_name)
-}
-
-test "a pasted name is accepted or refused just as the typed one that it looks like" {
-  top = "body Mayor's \"Youth\" Sub-Board\nnotice 1\n"
-  start = each("body ", "holiday 2027-12-24 ", "meeting 2027-12-24 ")
-  name = each(
-    "",
-    "Mayor's \"Youth\" Sub-Board",
-    "Closed to 2027-12-28",
-    " - 28 Winter closure",
-    "through Dec 28",
-    " 28 Winter closure",
-    "- 7 pm",
-    "4-H Fair",
-    "\"4-H Fair\"",
-    "\"4-H\" \"Fair\"",
-  )
-  expected = mistake("{top}{start}{name}")
-  for pasted in pasted_forms(name) { expect mistake("{top}{start}{pasted}") == expected }
-}
-
-// README.md gives this limit.
-test "days in quotes or in words are only part of the name" {
-  name = each("\"Winter closure through Dec 28\"", "\"to 2027-12-28\"", "and the day after")
-  body = body_with("holiday 2027-12-24 {name}")
-  expect body.holidays == only_holiday("2027-12-24", name.trim_chars("\""))
-}
-
-// What README.md says is read, for a name with no run of spaces and no white space at its end.
-fn name_meant(written: Str) -> Text? {
-  typed = look_alikes.as_typed(written)
-  if not (typed.starts_with("\"") and typed.ends_with("\"") and typed.count("\"") == 2) {
-    return if "0123456789".bytes.any(digit => written.has(digit)) { none } else { written.trim() }
-  }
-
-  if typed is "\"\"" | "\" \"" { return "" }
-  written.replace("“", "\"").replace("”", "\"").split('"').list()[1]
-}
-
-test "every short mix of letters, digits, quotes and spaces is read by the one rule" {
-  keyword = each("holiday", "meeting")
-  var names: List<Text> = [""]
-  for _ in 0..5 {
-    names = names.flat_map(name => "é7\"“” \u{a0}\u{200b}".chars.map(c => "{name}{c}"))
-    for name in names {
-      if name.contains("  ") or name.ends_with(" ") or name.ends_with("\u{a0}") { continue }
-      expect (name, name_read(keyword, name)) == (name, name_meant(name))
-    }
-  }
-}
-
 test "a body is read with its own requirement and holidays, and no others" (
   written: List<(Requirement, List<FewDays>)>,
 ) {
@@ -522,10 +286,6 @@ test "a bad line is reported wherever it is" (office: DrawnOffice, bad: BadLine)
   }
 }
 
-fn is_ignored(line: Str) -> Bool {
-  unicode.trim(line) == "" or unicode.trim(line).starts_with("#")
-}
-
 test "losing a body line or a notice line never gives one body another's days" (
   office: DrawnOffice,
 ) {
@@ -546,11 +306,6 @@ test "a holiday that's run into the line above is refused, unless that's a comme
     contents = lines[..at].join("\n") + " " + lines[at..].join("\n")
     expect mistake(contents) is some((line_number, _)) and line_number == at
   }
-}
-
-// Counts the lines that were taken, where no body has more than one holiday.
-fn day_count(bodies: [Body]) -> Int {
-  bodies.sum(body => Int(body.holidays != Holidays()) + body.meetings.size)
 }
 
 test "one wrong byte never makes a holiday or a meeting vanish, unless it makes a comment" {
