@@ -1,5 +1,5 @@
-// What the lines of the office's file mean, for claims alone. It shares nothing with
-// office_file.stet, which reads them, so that a slip in either one is caught by the other.
+// What the lines of the office's file mean, for claims alone. It shares nothing with the code
+// that reads them, so that a slip in either one is caught by the other.
 import time { Date, Month, Year }
 import unicode
 import ./bodies { Body }

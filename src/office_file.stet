@@ -9,38 +9,13 @@
 //     meeting every second Tuesday of the month
 //     cancel 2027-08-10
 //     complete 2027
-import time { Date, Year }
-import unicode
-import ./bodies { Body, MeetingLine, Requirement }
-import ./calendar
+import time { Date }
+import ./bodies { Body }
+import ./drafts { Draft }
+import ./entries
 import ./file_meaning as meaning
-import ./holidays { Holidays }
 import ./look_alikes
-import ./name_rules
 import ./problems { Mistake, Problem }
-import ./recurrence { Days }
-import ./recurring_lines
-
-// What one line says.
-type Entry = body(Text) | detail(Detail)
-
-type Detail =
-  | notice(Requirement)
-  | holiday(Days, Text)
-  | meeting(MeetingLine)
-  | cancel(Date)
-  | complete(Year)
-
-// A body whose lines are still being read.
-type Draft {
-  line_number: Int,
-  name: Text,
-  requirement: Requirement? = none,
-  holidays: Holidays = Holidays(),
-  meetings: List<MeetingLine> = [],
-  cancels: Map<Date, Int> = Map(),  // The number of the first line that cancels each day.
-  complete_years: Set<Year> = Set(),
-}
 
 const byte_order_mark: [u8; 3] = [0xef, 0xbb, 0xbf]
 
@@ -49,139 +24,6 @@ fn without_byte_order_mark(line: [u8]) -> [u8] {
   claim result == meaning.without_byte_order_mark(line)
 
   line.strip_prefix(byte_order_mark) else line
-}
-
-// Reads a date or a recurrence. The name that may follow it is returned as it's written.
-fn parse_named_days(words: [Str]) -> (Days, Text) {
-  claim if succeeds {
-    meaning.days_given(words.map(word => word.bytes)) == result.0
-  }
-
-  [first, ..] = words else fail Problem.bad_date
-  rest = words[1..].join(" ")
-  if first == "every" {
-    (wording, name) = rest.cut(':')
-    recurrence = recurring_lines.parse(wording.words().list())
-    return (:recurring(recurrence), (name else "").trim())
-  }
-
-  date = Date.parse(first) else fail Problem.bad_date
-  (:dated(date), rest)
-}
-
-spec fn says_detail(line: [u8], detail: Detail) -> Bool {
-  meaning.notice_on(line) == (if detail is :notice(days) { Int(days) } else { none })
-    and meaning.days_on(line, "holiday") == (if detail is :holiday(days, _) { days } else { none })
-    and meaning.days_on(line, "meeting")
-      == (if detail is :meeting(held) { held.days } else { none })
-    and meaning.cancel_on(line) == (if detail is :cancel(date) { date } else { none })
-    and meaning.complete_year_on(line) == (if detail is :complete(year) { Int(year) } else { none })
-}
-
-// Returns none for a blank line or a comment.
-fn parse_line(bytes: [u8]) -> Entry? {
-  claim if succeeds { (result is none) == meaning.is_ignored(bytes) }
-  claim if succeeds { (result is some(:body(_))) == meaning.begins_body(bytes) }
-  claim if succeeds and result is some(:body(name)) { meaning.gives_name(bytes, name) }
-  claim if succeeds and result is some(:detail(detail)) { says_detail(bytes, detail) }
-  claim if succeeds and result is some(:detail(_)) { meaning.is_detail(bytes) }
-  claim if succeeds { not meaning.may_hide_a_day(bytes) }
-
-  text = unicode.trim(bytes.utf8() else fail Problem.not_utf8)
-
-  // This covers comments too, or one that ended with a lone CR would hide the line after it.
-  if text.chars.any(c => c != '\t' and c.is_unsafe_to_print()) { fail Problem.control_char }
-  if text.is_empty() or text.starts_with("#") { return none }
-
-  words = text.words().list()
-  match words[0] {
-    "body" => :body(name_rules.body_name(words[1..].join(" ")))
-    "notice" => {
-      [_, number] = words else fail Problem.bad_notice
-      days = number.to_int() else fail Problem.bad_notice
-      :detail(:notice(Requirement.of(days) else fail Problem.bad_notice))
-    }
-    "holiday" => {
-      (days, written) = parse_named_days(words[1..])
-      name = name_rules.name_or_title(written)
-      if days.is_movable() { fail Problem.bad_move }
-      name_rules.refuse_hidden_observed(days, written)
-      :detail(:holiday(days, name))
-    }
-    "meeting" => {
-      (days, written) = parse_named_days(words[1..])
-      title = name_rules.name_or_title(written)
-      if days is :recurring(recurrence) and recurrence.is_observed { fail Problem.bad_observed }
-      :detail(:meeting(MeetingLine { days, title }))
-    }
-    "cancel" => {
-      [_, written] = words else fail Problem.bad_cancel
-      :detail(:cancel(Date.parse(written) else fail Problem.bad_cancel))
-    }
-    "complete" => {
-      [_, digits] = words else fail Problem.bad_year
-      :detail(:complete(calendar.parse_year(digits) else fail Problem.bad_year))
-    }
-    else => fail Problem.unknown_word
-  }
-}
-
-// True if the draft holds all that the section's lines say, and nothing else.
-spec fn Draft.is_read_from(self, section: [[u8]]) -> Bool {
-  meaning.notices_in(section) == (if @requirement is some(days) { [Int(days)] } else { [] })
-    and (every date: Date { @holidays.has(date) == meaning.is_holiday_in(section, date) })
-    and @meetings.map(line => line.days) == meaning.days_in(section, "meeting")
-    and (every date: Date { @cancels.has(date) == meaning.cancels_in(section).has(date) })
-    and (every year: Year {
-      @complete_years.has(year) == meaning.complete_years_in(section).has(year)
-    })
-}
-
-fn Draft.add(edit self, detail: Detail, line_number: Int) {
-  match detail {
-    :notice(days) => {
-      if @requirement is not none { fail Problem.repeated_notice }
-      @requirement = days
-    }
-    :holiday(days, name) => @holidays.add(days, name)
-    :meeting(meeting) => @meetings.push(meeting)
-    :cancel(date) => if not @cancels.has(date) { @cancels[date] = line_number }
-    :complete(year) => _ = @complete_years.add(year)
-  }
-}
-
-fn Draft.finish(take self) -> Body {
-  claim if succeeds {
-    result.name == @name
-      and @requirement == result.requirement
-      and identical(result.holidays, @holidays)
-      and identical(result.meetings, @meetings)
-      and identical(result.complete_years, @complete_years)
-      and every date: Date { result.cancelled.has(date) == @cancels.has(date) }
-  }
-
-  claim if succeeds { meaning.has_no_idle_cancel(result) }
-
-  requirement = @requirement else fail Mistake { line_number: @line_number, problem: :no_notice }
-
-  // A cancel with the wrong date would leave the meeting that it was meant for in the list.
-  var cancelled = Set<Date>()
-  for date, line_number in @cancels {
-    if not @meetings.any(line => line.days is :recurring(days) and days.falls_on(date)) {
-      fail Mistake { line_number, problem: :idle_cancel }
-    }
-
-    _ = cancelled.add(date)
-  }
-
-  Body {
-    name: @name,
-    requirement,
-    holidays: @holidays,
-    meetings: @meetings,
-    cancelled,
-    complete_years: @complete_years,
-  }
 }
 
 // Returns the bodies in the file's order, or fails with a Mistake.
@@ -236,11 +78,11 @@ pub fn parse(contents: [u8]) -> List<Body> {
     prove line == lines[line_number]
     line_number += 1
     {
-      match parse_line(line) {
+      match entries.parse_line(line) {
         none => {}
         some(:body(name)) => {
           if not names.add(look_alikes.name_key(name)) { fail Problem.repeated_name }
-          drafts.push(Draft { line_number, name })
+          drafts.push(Draft(name, line_number))
         }
         some(:detail(detail)) => {
           spec last = drafts.size - 1

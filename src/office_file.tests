@@ -1,5 +1,8 @@
+import unicode
+import ./bodies { MeetingLine, Requirement }
 import ./drawn_offices { DrawnOffice, file_lines, meant_bodies }
 import ./helpers { FewDays, date, dated_holidays }
+import ./holidays { Holidays }
 import ./meetings { Meeting }
 
 // A whole body, for a test to put its own lines below.

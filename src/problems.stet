@@ -3,7 +3,6 @@
 pub table Problem   | message: Str {
   not_utf8          | "the line isn't UTF-8"
   control_char      | "the line has a control character"
-  unknown_word      | "a line has to begin with body, notice, holiday, meeting, cancel, complete or #"
   before_any_body   | "there has to be a body line above this one"
   no_name           | "the body has no name"
   repeated_name     | "another body has this name"
@@ -19,6 +18,7 @@ pub table Problem   | message: Str {
   until_too_early   | "the until date is earlier than the from date"
   bad_cancel        | "expected a real date, written like 2027-01-18, and nothing after it"
   idle_cancel       | "the body has no recurring meeting on that day"
+  unknown_word      | "a line has to begin with body, notice, holiday, meeting, cancel, complete or #"
   bad_recurrence
     | "expected days like every July 4, every Monday or every last Monday of May, "
       + "and a colon before any name"
