@@ -1,7 +1,7 @@
 // A body whose lines are still being read.
 import time { Date, Year }
 import ./bodies { Body, MeetingLine, Requirement }
-import ./entries { Detail }
+import ./entries { Detail, says_detail }
 import ./file_meaning as meaning
 import ./holidays { Holidays }
 import ./problems { Mistake, Problem }
@@ -10,7 +10,7 @@ pub type Draft {
   line_number: Int,
   pub readonly name: Text,
   requirement: Requirement? = none,
-  pub readonly holidays: Holidays = Holidays(),
+  holidays: Holidays = Holidays(),
   meetings: List<MeetingLine> = [],
   cancels: Map<Date, Int> = Map(),  // The number of the first line that cancels each day.
   complete_years: Set<Year> = Set(),
@@ -29,7 +29,34 @@ pub spec fn Draft.is_read_from(self, section: [[u8]]) -> Bool {
 
 pub fn Draft.new(take name: Text, line_number: Int) -> Draft { Draft { line_number, name } }
 
-pub fn Draft.add(edit self, detail: Detail, line_number: Int) {
+// One more line adds its own detail to what a section says, and nothing else.
+proof fn section_gains(section: [[u8]], line: [u8], detail: Detail) {
+  require says_detail(line, detail)
+  claim meaning.notices_in(section + [line])
+    == meaning.notices_in(section) + if detail is :notice(days) { [Int(days)] } else { [] }
+  claim meaning.days_in(section + [line], "holiday")
+    == meaning.days_in(section, "holiday") + if detail is :holiday(days, _) { [days] } else { [] }
+  claim meaning.days_in(section + [line], "meeting")
+    == meaning.days_in(section, "meeting") + if detail is :meeting(held) { [held.days] } else { [] }
+  claim meaning.cancels_in(section + [line])
+    == meaning.cancels_in(section) + if detail is :cancel(date) { [date] } else { [] }
+  claim meaning.complete_years_in(section + [line])
+    == meaning.complete_years_in(section) + if detail is :complete(year) { [Int(year)] } else { [] }
+}
+
+// `section` has the body's lines so far, and `line` is the one that says the detail.
+pub fn Draft.add(
+  edit self,
+  detail: Detail,
+  line_number: Int,
+  section: ProofOnly<[[u8]]>,
+  line: ProofOnly<[u8]>,
+) {
+  proved require @is_read_from(section) and says_detail(line, detail)
+  claim @name == old @name
+  claim if succeeds { @is_read_from(section + [line]) }
+
+  proof section_gains(section, line, detail)
   match detail {
     :notice(days) => {
       if @requirement is not none { fail Problem.repeated_notice }

@@ -9,7 +9,6 @@
 //     meeting every second Tuesday of the month
 //     cancel 2027-08-10
 //     complete 2027
-import time { Date }
 import ./bodies { Body }
 import ./drafts { Draft }
 import ./entries
@@ -24,6 +23,49 @@ fn without_byte_order_mark(line: [u8]) -> [u8] {
   claim result == meaning.without_byte_order_mark(line)
 
   line.strip_prefix(byte_order_mark) else line
+}
+
+// True if each body line has a draft, with that line's name and what the lines below it say.
+spec fn are_read_from(drafts: [Draft], lines: [[u8]]) -> Bool {
+  drafts.size == meaning.sections(lines).size
+    and drafts.size == meaning.body_lines(lines).size
+    and every index, draft in drafts {
+      draft.is_read_from(meaning.sections(lines)[index])
+        and meaning.gives_name(meaning.body_lines(lines)[index], draft.name)
+    }
+}
+
+// A body line begins a draft, and a detail goes into the latest one. `names` has the key of each
+// body's name so far, and `above` has the lines so far.
+fn add_line(
+  edit drafts: List<Draft>,
+  edit names: Set<Text>,
+  line: [u8],
+  line_number: Int,
+  above: ProofOnly<[[u8]]>,
+) {
+  proved require are_read_from(drafts, above)
+  claim if succeeds { are_read_from(drafts, above + [line]) }
+  claim if succeeds {
+    meaning.is_ignored(line)
+      or meaning.begins_body(line)
+      or meaning.is_detail(line) and (old drafts).size > 0
+  }
+
+  claim if succeeds { not meaning.may_hide_a_day(line) }
+
+  match entries.parse_line(line) {
+    none => {}
+    some(:body(name)) => {
+      if not names.add(look_alikes.name_key(name)) { fail Problem.repeated_name }
+      drafts.push(Draft(name, line_number))
+    }
+    some(:detail(detail)) => {
+      spec sections = meaning.sections(above)
+      edit draft = drafts.last() else fail Problem.before_any_body
+      draft.add(detail, line_number, proof_only(sections[sections.size - 1]), proof_only(line))
+    }
+  }
 }
 
 // Returns the bodies in the file's order, or fails with a Mistake.
@@ -64,57 +106,13 @@ pub fn parse(contents: [u8]) -> List<Body> {
       and _rest.remaining() == contents.parts('\n')[line_number..]
     invariant every at in 0..line_number { meaning.is_understood(lines, at) }
     invariant every at in 0..line_number { not meaning.may_hide_a_day(lines[at]) }
-    invariant drafts.size == meaning.sections(lines[..line_number]).size
-    invariant every index, draft in drafts {
-      draft.is_read_from(meaning.sections(lines[..line_number])[index])
-    }
-
-    invariant drafts.size == meaning.body_lines(lines[..line_number]).size
-    invariant every index, draft in drafts {
-      meaning.gives_name(meaning.body_lines(lines[..line_number])[index], draft.name)
-    }
+    invariant are_read_from(drafts, lines[..line_number])
 
     line = without_byte_order_mark(written)
     prove line == lines[line_number]
+    spec above = lines[..line_number]
     line_number += 1
-    {
-      match entries.parse_line(line) {
-        none => {}
-        some(:body(name)) => {
-          if not names.add(look_alikes.name_key(name)) { fail Problem.repeated_name }
-          drafts.push(Draft(name, line_number))
-        }
-        some(:detail(detail)) => {
-          spec last = drafts.size - 1
-          edit draft = drafts.last() else fail Problem.before_any_body
-          spec section = meaning.sections(lines[..line_number - 1])[last]
-          prove meaning.is_detail(line)  // This makes the next step quick.
-          prove meaning.is_understood(lines, line_number - 1)
-          prove draft.is_read_from(section)
-          prove meaning.days_in(section + [line], "meeting")
-            == meaning.days_in(section, "meeting")
-              + if detail is :meeting(held) { [held.days] } else { [] }
-          prove meaning.complete_years_in(section + [line])
-            == meaning.complete_years_in(section)
-              + if detail is :complete(year) { [Int(year)] } else { [] }
-          prove meaning.days_in(section + [line], "holiday")
-            == meaning.days_in(section, "holiday")
-              + if detail is :holiday(days, _) { [days] } else { [] }
-
-          // Without these two, the last step needs a long search.
-          prove meaning.notices_in(section + [line])
-            == meaning.notices_in(section) + if detail is :notice(days) { [Int(days)] } else { [] }
-          prove meaning.cancels_in(section + [line])
-            == meaning.cancels_in(section) + if detail is :cancel(date) { [date] } else { [] }
-          draft.add(detail, line_number)
-          prove every date: Date {
-            draft.holidays.has(date) == meaning.is_holiday_in(section + [line], date)
-          }
-
-          prove draft.is_read_from(section + [line])
-        }
-      }
-    } catch problem {
+    add_line(edit drafts, edit names, line, line_number, proof_only(above)) catch problem {
       fail Mistake { line_number, problem }
     }
   }
