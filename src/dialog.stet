@@ -52,7 +52,8 @@ fn search(bodies: [Body], typed: Str) -> Reply {
   Reply { lines, next: :pick(matches) }
 }
 
-// This is true even of a number that's too large for an Int.
+// Tells a pick from a new search, while a list is waiting. Any whole number is a pick, even one
+// that's negative or too large for an Int, so the clerk is told that the list doesn't have it.
 fn is_number(typed: Str) -> Bool {
   digits = typed.strip_prefix("-") else typed.trim_prefix("+")
   not digits.is_empty() and digits.bytes.all(byte => byte.is_digit())
@@ -124,31 +125,39 @@ spec fn is_search(asked: Question, typed: Str) -> Bool {
     and (asked is :search or asked is :pick(_) and not typed.is_empty() and not is_number(typed))
 }
 
+// The body at the place that's typed, if a list is waiting and has that number.
+spec fn body_picked(asked: Question, typed: Str) -> Size? {
+  :pick(matches) = asked else return none
+  number = try typed.to_int()
+  if 1 <= number <= matches.size { matches[number - 1] } else { none }
+}
+
+spec fn prints(reply: Reply?, lines: [[u8]]) -> Bool {
+  reply is some(given) and given.lines.map(line => line.bytes) == lines
+}
+
 // Returns none if the clerk has finished.
 pub fn Question.answer(self, bodies: [Body], line: Str) -> Reply? {
+  spec said = unicode.trim(line)
+
   // A list can only be picked from if this reply prints it, or it was already waiting for a pick.
   claim if result is some(reply) and reply.next is :pick(_) {
-    is_menu(reply, bodies) or reply.next == self and is_number(unicode.trim(line))
+    is_menu(reply, bodies) or reply.next == self and is_number(said)
   }
 
   // A number in the list picks the body at that place, and nothing else ever picks a body.
-  claim if self is :pick(matches)
-      and unicode.trim(line).to_int() is some(number)
-      and 1 <= number <= matches.size {
-    result is some(reply) and reply.next == :meeting_date(matches[number - 1])
+  claim if body_picked(self, said) is some(picked) {
+    result is some(reply) and reply.next == :meeting_date(picked)
   }
 
   claim if result is some(reply) and reply.next is :meeting_date(_) {
-    reply.next == self
-      or self is :pick(matches)
-        and unicode.trim(line).to_int() is some(number)
-        and 1 <= number <= matches.size
+    reply.next == self or body_picked(self, said) is not none
   }
 
   // A search for a body's whole name lists the body of that name first.
-  claim if is_search(self, unicode.trim(line)) {
+  claim if is_search(self, said) {
     every body in bodies {
-      if look_alikes.name_key(body.name) == look_alikes.name_key(unicode.trim(line)) {
+      if look_alikes.name_key(body.name) == look_alikes.name_key(said) {
         result is some(reply)
           and is_menu(reply, bodies)
           and reply.next is :pick([first, ..])
@@ -158,46 +167,40 @@ pub fn Question.answer(self, bodies: [Body], line: Str) -> Reply? {
   }
 
   // A date gets the deadline of the body that was picked, for that date.
-  claim if self is :meeting_date(picked) and Date.parse(unicode.trim(line)) is some(date) {
-    picked < bodies.size
-      and result is some(reply)
-      and reply.lines.map(each => each.bytes)
-        == wording.answer(
-          bodies[picked],
-          Meeting { date },
-          deadlines.deadline(bodies[picked], date),
-        ) + [""]
+  claim if self is :meeting_date(picked) and Date.parse(said) is some(date) {
+    bodies.get(picked) is some(body)
+      and prints(
+        result,
+        wording.answer(body, Meeting { date }, deadlines.deadline(body, date)) + [""],
+      )
   }
 
   // A year gets the list of the body that was picked, for that year.
-  claim if self is :meeting_date(picked) and year_asked_for(unicode.trim(line)) is some(year) {
-    picked < bodies.size
-      and result is some(reply)
-      and reply.next == :search
-      and reply.lines.map(each => each.bytes)
-        == wording.year_answer(bodies[picked], year, bodies[picked].holidays.in_year(year)) + [""]
+  claim if self is :meeting_date(picked) and year_asked_for(said) is some(year) {
+    bodies.get(picked) is some(body)
+      and prints(result, wording.year_answer(body, year, body.holidays.in_year(year)) + [""])
+      and result?.next == :search
   }
 
   // Anything else that's typed for a date gets no deadline, only a complaint or a way back.
-  claim if self is :meeting_date(_)
-      and Date.parse(unicode.trim(line)) is none
-      and year_asked_for(unicode.trim(line)) is none
-      and result is some(reply) {
-    reply.lines.is_empty()
-      or reply.next == self and reply.lines.map(each => each.bytes) == [wording.not_a_date()]
+  claim if self is :meeting_date(_) and Date.parse(said) is none and year_asked_for(said) is none {
+    if result is some(reply) {
+      reply.lines.is_empty() or reply.next == self and prints(reply, [wording.not_a_date()])
+    }
   }
 
   // A month gets the check of that month, unless a date is being asked for. It ends with a warning
   // exactly when the next month's check has a deadline before that month's first day.
-  claim if self is not :meeting_date(_) and YearMonth.parse(unicode.trim(line)) is some(month) {
-    result is some(reply)
-      and reply.lines.map(each => each.bytes)
-        == wording.month_answer(bodies, month, schedule.check(bodies, month))
-          + if month.plus_months(1) is some(next) {
-            wording.look_ahead(next, schedule.first_due(bodies, next))
-          } else {
-            []
-          }
+  claim if self is not :meeting_date(_) and YearMonth.parse(said) is some(month) {
+    prints(
+      result,
+      wording.month_answer(bodies, month, schedule.check(bodies, month))
+        + if month.plus_months(1) is some(next) {
+          wording.look_ahead(next, schedule.first_due(bodies, next))
+        } else {
+          []
+        },
+    )
   }
 
   typed = unicode.trim(line)
