@@ -26,12 +26,21 @@ pub spec fn Body.is_business_day(self, date: Date) -> Bool {
   1 <= date.weekday() <= 5 and not @holidays.has(date)
 }
 
-// Returns none on a business day. The weekend is tried first, since that needs no look-up.
+fn is_weekend(date: Date) -> Bool { date.weekday() > 5 }
+
+// Returns none on a business day. A holiday is given by its name, even on a weekend.
 pub fn Body.closure_on(self, date: Date) -> Closure? {
   claim (result is none) == @is_business_day(date)
 
-  if date.weekday() > 5 { return :weekend }
-  :holiday(try @holidays.get(date))
+  if @holidays.get(date) is some(name) { return :holiday(name) }
+  if is_weekend(date) { :weekend } else { none }
+}
+
+pub fn Body.is_open(self, date: Date) -> Bool {
+  claim result == @is_business_day(date)
+
+  // The first test only saves looking up a weekend's holidays.
+  not is_weekend(date) and @closure_on(date) is none
 }
 
 // Returns the years from `first` to `last` that aren't marked complete. A holiday may still be

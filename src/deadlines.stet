@@ -72,11 +72,11 @@ spec fn is_first_reason(body: Body, meeting: Date, skipped: Skipped) -> Bool {
   }
 }
 
-// Returns none for a day that counts. A holiday is skipped by its name, even on a weekend.
+// Returns none for a day that counts.
 fn reason_to_skip(body: Body, date: Date) -> Reason? {
   match try body.closure_on(date) {
     :holiday(name) => :holiday(name)
-    :weekend => if body.holidays.get(date) is some(name) { :holiday(name) } else { :weekend }
+    :weekend => :weekend
   }
 }
 

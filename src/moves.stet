@@ -80,7 +80,7 @@ fn first_open(body: Body, start: Date) -> Date? {
   claim result == next_business_day(body, start)
 
   var date = start
-  while body.closure_on(date) is not none {
+  while not body.is_open(date) {
     decreases calendar.last_number - date.day_number()
     invariant start <= date
     invariant every other: Date {
@@ -128,7 +128,7 @@ pub fn into_month(body: Body, month: YearMonth) -> List<Move> {
     invariant moves.reversed() == landings_from(body, month, given.day_number() + 1)
 
     proof time.epoch_day_round_trip(given)
-    if body.closure_on(given) is none { next_open = given }
+    if body.is_open(given) { next_open = given }
     held = next_open else given
     prove held == held_on(body, given)
     if held.year_month() == month {
