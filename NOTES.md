@@ -30,14 +30,17 @@ None.
 ## Other rules
 
 ### The count
-- Weekends are Saturday and Sunday, for every body.
 - A meeting that isn't moved may be on a weekend or a holiday, and is counted like any other.
 - Dates run from 0000-01-01 to 9999-12-31. A count that would pass the first of those gives "No deadline".
   A day outside them has no observed day and no day after, so 9999-12-31 isn't observed for January 1.
+- A skipped day gets one reason: the meeting day, or else a holiday, or else the weekend.
 - Two holidays of one body on one date are one skipped day with both names, in the file's order.
 
 ### A month's check
-- A repeated meeting line is listed twice.
+- A meeting belongs to the month in which it's held, even if its deadline, or the day that it was moved
+  from, is in an earlier one. Nothing says that it was moved.
+- Meetings with the same deadline keep the file's order, and one with no deadline comes first.
+- Meetings that land on one day are all listed, and a repeated meeting line is listed twice.
 - The warning about the next month is followed by an empty line, and its date may be before this month
   too. A meeting with no deadline never causes one, and 9999-12 has no next month.
 - Nothing is compared with today's date, and nothing records when a notice went up.
@@ -48,24 +51,33 @@ None.
 - `quit` and a month are never searched for. Nor is a number, while a list is waiting for a pick. That
   holds even if it's a body's whole name.
 - A number that isn't in the list, or a date that isn't real, is asked for again.
-- `holidays YYYY` is written in lower case, and lists a year only where a meeting's date is asked for.
+- `holidays YYYY` is written in lower case, and lists a year only where a meeting's date is asked for. The
+  list is earliest first, as are a deadline's warnings of unmarked years.
 
 ### The file
 - A requirement is 1 or more business days, and 0 is refused.
 - A file is refused if it has no bodies, two bodies whose names would be typed the same apart from case,
   or a control character other than a tab or the white space at a line's ends.
+- One byte-order mark at the very start of any line is passed over, so files that have one can be joined.
 - A missing `notice` line and a `cancel` that removes nothing are looked for once every line has been read.
-- In a recurring line, the day of the month is one or two digits, so `July 04` is read, and `July 4th`
-  and `July +4` are refused. Spaces around the colon don't matter, and a colon with nothing after it is
-  no name.
-- `from` and `until` are compared with the day after, in a line that has `day after`. A line whose limits
-  leave it no day is accepted.
-- `or next business day` is written in lower case, and only once.
+
+### Recurring lines
+- Any wording before the colon that README.md doesn't give refuses the file. `or next business day` is
+  written in lower case, once, before any `from` or `until`, and never on a holiday's line.
+- The day of the month is one or two digits, so `July 04` is read, and `July 4th` and `July +4` are
+  refused. So is a day that no year has. `February 29` gives a day only in leap years.
+- Spaces around the colon don't matter, and a colon with nothing after it is no name.
+- A day that `observed` adds has the holiday's name, if any, and then ` (observed)`.
+- `from` and `until` go by the day that a line gives, before any move, which is the day after in a line
+  that has `day after`. An observed day is kept or dropped with the day that it stands for.
+- An `until` that's earlier than its `from` is refused, but limits that leave a line no day are accepted.
 
 ### Names
-- A name is printed with the characters that it's written with, except that a tab or a run of spaces
-  inside it is printed as one space, even in quotes.
+- A name is printed with the characters that it's written with, apart from the quotes, tabs and runs of
+  spaces that README.md describes. A body's name keeps its quotes.
 - It's checked and searched as it would be typed: any dash is a hyphen, curly quotes are straight, any
   run of spaces is one space, and invisible characters are left out. The search is read in the same way.
-- So spaces and invisible characters outside a name's quotes are ignored, and quotes with nothing
-  visible between them are no name. The double quotes are `"`, `“` and `”`, in any pairing.
+- A name is in quotes if it begins and ends with a double quote, and has no other between them. The double
+  quotes are `"`, `“` and `”`, in any pairing. Spaces and invisible characters outside them are ignored,
+  and quotes with nothing visible between them are no name.
+- The digits that need quotes are 0 to 9.

@@ -1,14 +1,21 @@
 # Meeting Notice Deadlines
 
-Gives the last day on which a public body's meeting notice can be posted. It counts business days
-backward from the meeting, and lists each day that it skipped, with the reason.
+This program is for a county clerk who posts meeting notices for many public bodies. Each body has to
+give a number of business days of notice, and has its own holidays. The program finds the last day on
+which a meeting's notice can be posted, and lists each day that it skipped, with the reason.
 
-## Running it
+A business day is a Monday to Friday that isn't one of that body's holidays. The count includes the
+deadline, and leaves out the meeting day.
+
+## Finding a deadline
+
+Build the program, and start it with a file of bodies:
 
     stet build
     tmp/main examples/county.txt
 
-Type part of a body's name, pick its number, and give the meeting's date:
+Type part of a body's name, pick its number, and give the meeting's date. Here the clerk types `cncl`,
+`1` and `2027-01-19`:
 
     Type part of a body's name, a month (YYYY-MM) to check, or quit:
     cncl
@@ -24,222 +31,133 @@ Type part of a body's name, pick its number, and give the meeting's date:
       Skipped Sun 2027-01-17  weekend
       Skipped Sat 2027-01-16  weekend
 
-If you type a body's whole name, whatever its case and spacing, that body is number 1.
+- Type a month, such as `2027-02`, in place of a name to check all of its meetings, with the earliest
+  deadline first. The answer ends with a warning if a notice for the next month is due before that month
+  begins.
+- Type `holidays 2027` in place of the date to list that body's holidays for the year.
+- An empty line lists all the bodies, or goes back to the first question.
+- To finish, type `quit` or end the input.
 
-Type a month instead, to get the same for every meeting that's scheduled in it, with the earliest
-deadline first:
+## Writing the file
 
-    echo 2027-02 | tmp/main examples/county.txt
-
-If a notice for the next month is due before that month begins, the answer ends with a warning, which
-gives the earliest such deadline of any body:
-
-    Warning: check 2027-03 too, as its first notice is due by Thu 2027-02-25
-
-**It looks only one month ahead.** If a long requirement or a closure puts a deadline two months before
-its meeting, the month in which it's due says nothing of it. Warnings about the next month's holidays are
-only in that month's own check.
-
-To see a body's holidays for a year, type `holidays 2027` where its meeting's date is asked for:
-
-    Water Board has 2 holidays in 2027.
-      Fri 2027-01-01  New Year's Day
-      Fri 2027-12-31  New Year's Day (observed)
-      Warning: this body's holidays for 2027 are not marked complete
-
-An empty line lists all the bodies, or goes back to the first question. To finish, type `quit` or end
-the input.
-
-## The file of bodies
-
-It's UTF-8 text, which the program only reads, once, as it starts. So start it again after an edit.
-One byte-order mark at the very start of any line is passed over, so files that begin with one can be
-joined. The lines below a `body` line belong to that body alone.
+The file is UTF-8 text. A `body` line begins a body, and the lines below it belong to that body alone, in
+any order.
 
     # A comment has a line to itself.
     body City Council
     notice 3
     holiday 2027-01-18 Martin Luther King Jr. Day
+    holiday every July 4 observed: Independence Day
+    meeting 2027-01-19 Budget hearing
+    meeting every second Tuesday of the month: Regular session
+    cancel 2027-08-10
     # The rest of 2027's holidays go here.
     complete 2027
-    meeting 2027-01-19 Budget hearing
 
-Each body has one `notice` line, with its number of business days, and any number of `holiday`, `meeting`,
-`cancel` and `complete` lines, in any order. The name after a date is optional. A `complete` line has one
-year of four digits, and says that the body's holidays for that year are all entered. If a line can't be
-read, the program says which, gives no deadlines, and exits with 2.
+- `notice` gives the number of business days. Each body has exactly one such line.
+- `holiday` and `meeting` give one date, or days that recur, and then an optional name. There are no
+  ranges of dates, so a closure needs a line for each of its days.
+- `cancel` removes that day's recurring meetings, and it's a mistake if there are none. To move a
+  meeting to a day of your choice, cancel it and add a dated one.
+- `complete` gives one year of four digits, and says that the body's holidays for it are all entered.
+  Check the year's list before you add it. Until then, an answer ends with a warning if that year has
+  any day from the deadline through the meeting day.
 
-**A holiday or a meeting that recurs needs only one line.** In place of its date, it has one of these forms:
+If a line has a mistake, the program says which line, gives no deadlines, and exits with 2.
 
-    holiday every July 4 observed: Independence Day
+### Days that recur
+
+    holiday every December 25 observed: Christmas Day
     holiday every last Monday of May: Memorial Day
     holiday every day after fourth Thursday of November
-    meeting every second Tuesday of the month: Regular session
     meeting every Monday from 2027-03-01 until 2027-06-28: Budget
+    meeting every first Monday of the month or next business day
 
-- The places are first, second, third, fourth and last, and `day after` may come before any of them.
-  Months and weekdays are written in full, with capitals. `February 29` gives a day only in leap years.
-- The name is optional, and follows the first colon. Any other wording before the colon is a mistake.
-- `observed` may follow only a holiday's month and day. That day stays a holiday. If it's a Saturday, the
-  Friday before is one too, and if a Sunday, the Monday after. Its name, if any, gains ` (observed)`.
-- **A name never adds an observed day.** So if a holiday's line has a month and day, and no `observed`
-  before its colon, a name with those letters, in any case, is a mistake unless it's in quotes. To cure
-  `holiday every December 25: Christmas Day observed`, put the word before the colon, which adds the day,
-  or put the name in quotes, which doesn't.
-- A line holds in every year. It may end with `from DATE`, `until DATE` or both, in that order, and then
-  gives only days within them, ends included. An observed day is kept or dropped with the day that it
-  stands for.
+- Months and weekdays are written in full, with capitals. A weekday's place is first, second, third,
+  fourth or last, and `day after` may come before it. A name follows the first colon.
+- `observed` may follow a holiday's month and day. If that day is a Saturday, the Friday before is a
+  holiday too, and if it's a Sunday, so is the Monday after.
+- `or next business day` may follow a meeting's days. A meeting that falls on a weekend or a holiday is
+  then held on the body's next business day, and is printed with its new date. To cancel it, give the day
+  that it was moved from.
+- A line holds in every year, unless it ends with `from DATE`, `until DATE` or both, in that order. Both
+  dates are included.
 
-The days act as dated lines would, written at that place, earliest first. A meeting isn't moved for a
-holiday, unless its line says so.
+### Names
 
-**A recurring meeting may say `or next business day`,** after its days and before any `from` or `until`:
-
-    meeting every first Monday of the month or next business day: Regular session
-    meeting every Monday or next business day from 2027-01-11 until 2027-03-22
-
-- If the line gives a weekend day or one of the body's holidays, the meeting is held on the body's first
-  business day after that, which may be in a later month. If the calendar has none left, it stays.
-- It's printed like any other meeting, with its new date, and nothing says that it was moved. Meetings
-  that land on one day are all listed. A date that's typed at the question is never moved.
-- `from`, `until` and `cancel` go by the day that the line gives. So to cancel a meeting that has moved
-  from Monday to Tuesday, cancel the Monday.
-- After the colon, or on a dated line, the words are only part of a name. Anywhere else in a recurring
-  line, as before a holiday's colon, they're a mistake.
-
-**`cancel 2027-08-10` removes that day's recurring meetings,** for its own body, and never a dated meeting
-or a holiday. To move a meeting to a day of your choice, cancel it and add a dated one. A `cancel` line
-that removes nothing is a mistake.
-
-**A dated line gives one day.** There are no ranges, so a closure needs a line for each of its days. To
-catch one that's written as a range or a list, **a holiday's name or a meeting's title that has a digit
-(0 to 9) must be in double quotes,** or the file is refused:
+A holiday's name or a meeting's title has to be in double quotes if it has a digit, which catches days
+that were written as a range or a list. It also needs them if it says "observed" on a line that could
+have that word before its colon, but doesn't.
 
     holiday 2027-07-05 "4th of July (observed)"
     meeting 2027-07-06 "Approve minutes of 2027-06-01"
 
-A name is in quotes if it begins and ends with a double quote, straight or curly, and has no other
-between them. Those two aren't printed, and `""` is no name. Any other name is printed as it's written.
-A body's name needs no quotes, as in `body Fire District 3`, but can't contain a YYYY-MM-DD.
+Those quotes aren't printed, and a tab or a run of spaces inside any name is printed as one space. A
+body's name needs no quotes, as in `body Fire District 3`, but it can't contain a YYYY-MM-DD.
 
-**Days in a name are never counted.** `holiday 2027-11-25 Thanksgiving and the day after` is **one** day,
-and so is `holiday 2027-12-24 "Winter closure through Dec 28"`. Nor can the program tell that a real date
-is the wrong one, or that a line was left out or has become part of a comment. To take a body out, comment
-out all of its lines, or those that are left will belong to the body above. That includes its `complete`
-lines, which would end that body's warnings.
+## What can give a wrong answer with no warning
 
-**These three slips can also give a wrong answer with no warning:**
-- A recurring line that's run into the name on the line above, even a body's, may be taken for part of
-  that name, and then its days are lost.
-- `or next business day` after the colon is only part of the title, so
-  `meeting every Monday: Budget or next business day` never moves.
-- A file that's cut short is accepted if what's left can be read. Cut after the `2`,
+- **Only the holidays in the file count.** The program can't tell that a real date is the wrong one, or
+  that a line was left out or has become part of a comment. A deadline can then be too late, and a meeting
+  that should move can have the wrong date.
+- **A `complete` line is taken on trust,** even if that year has no holidays.
+- **Only `observed` before a colon adds an observed day.** A dated holiday on a weekend needs another line
+  for the Friday or the Monday.
+- **A name never adds a day.** `holiday 2027-11-25 Thanksgiving and the day after` is one day, and so is
+  `holiday 2027-12-24 "Winter closure through Dec 28"`.
+- **A name never moves a meeting.** `meeting every Monday: Budget or next business day` stays on Monday,
+  since the words are after the colon. A date that's typed at the question is never moved either.
+- **A recurring line that's run into the line above may be lost,** since it can be taken for part of that
+  line's name, even a body's.
+- **A body has to be commented out whole.** Any lines that are left belong to the body above, and a
+  `complete` line among them ends that body's warnings for its year.
+- **A file that's cut short is accepted if what's left can be read.** Cut after the `2`,
   `holiday every December 25 observed` is December 2.
-
-**Only declared holidays count.** A dated one that falls on a weekend needs another line for its observed
-day. Check a year's list, and then add that year's `complete` line, since recurring lines never mark one.
-It never changes a deadline, but until it's there, an answer ends with a warning if that year has any day
-from the deadline through the meeting day itself:
-
-      Warning: this body's holidays for 2027 are not marked complete
-
-The program takes the office's word for it, so a year that's marked gets no warning, even if it has no
-holidays.
+- **The file is read once, at the start,** so start the program again after an edit.
+- **A month's check looks only one month ahead.** If a deadline is two months before its meeting, the
+  month in which it's due says nothing of it. Warnings about the next month's holidays are only in that
+  month's own check.
 
 ## What's proved
 
-Everything here goes by the holidays that are in the file. If one is missing, a deadline can be too late,
-and a meeting that should move can have the wrong date.
+`stet prove` shows that these hold for every input, given the holidays that are in the file.
 
-**The count,** for any requirement, holidays and meeting date:
-- The deadline is a weekday before the meeting, and isn't one of the body's holidays.
-- The business days from the deadline up to the meeting equal the requirement, counting the deadline
-  and not the meeting day.
-- Posting on or before the deadline meets the requirement, and posting on any later day doesn't. The
-  count always ends, and finds a deadline if any day since the year 0 would do.
-- The skipped days are exactly the meeting day, and the weekend days and holidays between it and the
-  deadline. Each appears once, with the first of these reasons that's true: the meeting day, a holiday,
-  the weekend.
-- Declaring more holidays, or requiring more days, never makes a deadline later.
-- A body's later meeting is never due sooner than its earlier one.
+- **The count.** The deadline is a business day that gives exactly the required notice, and no later day
+  would do. It's found whenever the calendar has one. The skipped days are exactly the meeting day and the
+  closed days between it and the deadline, each listed once with a true reason. More holidays or a longer
+  requirement never make a deadline later, and a later meeting is never due sooner.
+- **Recurring lines.** A line gives exactly the days that it describes, and they count as dated lines
+  would. `observed` adds only its Friday or Monday, and `cancel` removes only its day's recurring meetings.
+- **Moved meetings.** Only a line that says `or next business day` moves one. It's held on the first
+  business day from its own day on, or stays if the calendar has none left. A move never changes the
+  deadline's date.
+- **A month's check.** It has every meeting that's held in the month and no other, with the earliest
+  deadline first. Each deadline comes from the meeting's own body alone. The warning about the next month
+  comes exactly when that month has a deadline before its first day, and gives the earliest one.
+- **A year's list.** It has each of the body's holidays in that year once, and agrees with every count.
+- **A file that's accepted.** No line was passed over. Each body has exactly the name, the requirement, the
+  days and the complete years that its own lines give. Each `cancel` removes a meeting, and no holiday's
+  name or meeting's title has a digit unless it's in quotes.
+- **The conversation.** It uses the bodies of the accepted file. A search for a body's whole name lists a
+  body of that name first, and a number picks the body that was printed beside it. The answer to a date, a
+  month or a year is for what was asked, and says just what was worked out. A deadline warns of exactly
+  the years from it through the meeting day that aren't marked complete, and a year's list warns exactly
+  when its year isn't. A session that ends normally has printed every question and reply, in order.
 
-**Recurring lines,** in every year:
-- A line gives exactly the days that it describes, within its `from` and `until`.
-- `observed` adds the Friday before a holiday on a Saturday, the Monday after one on a Sunday, and no
-  other day.
-- A recurring holiday counts as it would if each of its days had a dated line. A day with several
-  holidays gets all their names.
-- A month has the same meetings as if each had a dated line, with the new date of any that's moved.
-- A `cancel` removes the recurring meetings that fall on its day before any move, and nothing else.
-
-**A meeting whose line says `or next business day`,** however long its body is closed:
-- It's held on a business day, unless the calendar has none left, and then it stays.
-- It's never moved back, off a business day, or past one.
-- It's listed in the month in which it's held, and in no other.
-- A move never changes the deadline's date.
-- No other meeting is ever moved.
-
-**A year's list:**
-- It has each of the body's holidays in that year once, earliest first, and no other date.
-- It agrees with every count. Between a deadline and its meeting, the days that are skipped as holidays
-  are exactly those in their year's list, with the same names.
-
-**A month's check:**
-- It has every meeting of that month that isn't cancelled, and no other. Each deadline is worked out from
-  the meeting's own body alone, so no other body's holidays affect it.
-- The earliest deadline comes first, after any meeting that has none. Ties keep the file's order.
-- It warns of the next month exactly when that month's check has a deadline before its first day, and
-  gives the earliest one.
-
-**The file,** whenever it's accepted:
-- No line was passed over. After any byte-order mark, each is blank, a comment, a `body` line, or a
-  `notice`, `holiday`, `meeting`, `cancel` or `complete` line that's below one.
-- Each body has exactly the name, the requirement, the holiday dates, the meeting dates, the cancelled
-  days and the complete years that its own lines give.
-- A line's days come from the date after its first word, or from all the words between `every` and its
-  first colon. The rest is only a name, even if it mentions other days or another line was run into it.
-- Each cancelled day is one on which that body's recurring lines give a meeting, before any move.
-- `or next business day` takes effect exactly when it's on a recurring meeting's line, after the days and
-  before any `from` or `until`. It's never accepted anywhere else before a recurring line's colon.
-- No holiday's name or meeting's title has a digit, unless that name is in quotes.
-
-**The conversation:**
-- It only begins once a file has been accepted, and it uses that file's bodies.
-- A search for a body's whole name lists a body of that name first. Names are compared as they are when
-  looking for repeated ones. That comparison is only tested, and so is refusing a repeated name.
-- A number picks the body whose name was printed beside it, and nothing else picks a body. The date is
-  asked for under that name, and is counted for that body. Anything that isn't a real date gets no
-  deadline.
-- `holidays` and a year of four digits, in place of the date, prints that body's list for that year, with
-  a warning exactly when the year isn't marked complete.
-- The answer to a date or a month gives the body, dates, weekdays and reasons that were worked out, with
-  none added or left out.
-- A deadline's answer warns of exactly those years that aren't marked complete for that body, from the
-  deadline through the meeting day, earliest first.
-- A conversation that ends normally has printed each question and reply, whole and in order, and
-  nothing else.
-
-The proofs rely on Stet's own library for the calendar, for reading and writing dates and numbers, and
-for trimming and splitting text and saying which characters can't be seen. Only the count is proved never
-to panic, and only it and the search for a moved meeting's day are proved always to end. The other proofs
-are about the calls that return.
+The proofs rely on Stet's own library for the calendar, and for reading and writing dates, numbers and
+text. Only the count is proved never to panic, and only it and the search for a moved meeting's day are
+proved always to end. The other proofs are about the calls that return.
 
 ## What's only tested
 
-- That a good file is accepted, and that a refusal gives the right line, message and exit code. A
-  program that refused every file would meet the proofs about the file.
-- That a file without `or next business day` gives the same deadlines as before those words were added,
-  if it's accepted.
-- That a holiday or a meeting gets the name on its line, without its quotes, and that a day's holiday
-  names are in the file's order.
-- Refusing a control character, a meeting that's `observed`, a holiday's name that says `observed` in
-  place of its line, or a body's name that's repeated or holds a date.
-- Which other bodies a search lists, and in what order.
-- Reading the command line and the typed lines, `quit`, going back, asking again after a bad number or
-  date, and which question follows an answer.
+- Tests show that a good file is accepted, and that a refusal has the right line, message and exit code.
+  A program that refused every file would meet the proofs.
+- They cover the other refusals: a control character, a meeting that's `observed`, a name that says
+  "observed" without quotes, and a body's name that's repeated or has a date.
+- They check that a holiday or a meeting gets the name on its line, and that a day's names are in order.
+- They check when two names count as the same, which other bodies a search lists, and in what order.
+- They cover the command line, reading what's typed, `quit`, going back, asking again, and which question
+  follows an answer.
 
-Besides fixed examples, the tests draw offices, write them as files with comments, mixed lines and odd
-spacing, and read them back, both whole and with mistakes put in. They also compare all that a drawn
-session prints with a separate model, and what drawn recurring lines print with the same days typed out
-as dated lines. test/large.sh runs the built program on 5,000 bodies, dated, recurring and moved, and on
-counts and a move over the whole calendar.
+`stet test --scripts` runs the tests. Besides fixed examples, they compare random files and sessions with
+separate models, and test/large.sh runs the built program on 5,000 bodies and on the whole calendar.

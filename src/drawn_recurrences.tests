@@ -1,6 +1,6 @@
 // Bodies with recurring lines for tests to draw. Each can be written as it is, or typed out in
-// dated lines. Typing out follows README.md's rules for recurring lines, and uses none of the
-// program's logic.
+// dated lines. Typing out follows the rules for recurring lines in README.md and NOTES.md, and uses
+// none of the program's logic.
 import time { Date, YearMonth }
 import ./drawn_offices { Day, Name, day_date }
 import ./helpers { FewDays, date, days_after }

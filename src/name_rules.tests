@@ -28,7 +28,7 @@ fn name_read(keyword: Str, written: Str) -> Text? {
   name
 }
 
-// What README.md says is read, for a name with no run of spaces and no white space at its end.
+// What NOTES.md says is read, for a name with no run of spaces and no white space at its end.
 fn name_meant(written: Str) -> Text? {
   typed = look_alikes.as_typed(written)
   if not (typed.starts_with("\"") and typed.ends_with("\"") and typed.count("\"") == 2) {
